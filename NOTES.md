@@ -1,0 +1,16 @@
+# Notes
+
+## Open questions about the spec
+- **What does the detector watch?** Raw oil temperature swings by tens of degrees with the load, which would swamp any fault. It watches the residual: the oil reading, less what a thermal model expects from the load and ambient readings.
+- **Is a sum that equals the threshold an alarm?** Taken as yes.
+- **Should it notice a fall in temperature?** The spec has one sum, so it only looks for a rise. A fault of zero or negative size is accepted, and is scored like any other.
+- **What is a second alarm during a fault?** Taken as neither a detection nor a false alarm.
+- **May faults overlap?** Taken as yes. Their effects add up, one alarm can catch several of them, and an alarm is false only if no fault at all is under way.
+
+## Rules that must always hold
+1. A fault's latency is the whole number of samples from its onset to the first alarm at or after it, and is never negative. If no alarm comes while the fault lasts, it's a miss.
+2. An alarm before any fault begins, or after a fault has ended, is listed as a false alarm, and never counts as a detection.
+3. The cumulative sum is never below zero, and is zero after each alarm.
+4. The same seed and settings give identical traces.
+5. A fault changes the oil readings while it lasts, and nothing else.
+6. The report leaves out no fault and no false alarm, on any trace or at any threshold.
