@@ -1,0 +1,62 @@
+// The cumulative-sum (CUSUM) detector, which looks for a lasting rise in a series of residuals.
+import ./degrees { Degrees }
+
+pub type Drift = Degrees where it >= 0, "can't be negative"
+pub type Threshold = Degrees where it > 0, "has to be above 0"
+pub data Tuning { drift: Drift, threshold: Threshold }
+
+type Detector { tuning: Tuning, sum: Degrees = 0 }
+  claim 0 <= @sum < @tuning.threshold
+
+// Adds one residual to the sum, and returns whether that raises an alarm.
+fn Detector.observe(edit self, residual: Degrees) -> Bool {
+  claim never panics
+  claim @tuning == old @tuning
+  claim result == (old @sum + residual - @tuning.drift >= @tuning.threshold)
+  claim @sum == if result { 0 } else { max(old @sum + residual - @tuning.drift, 0) }
+
+  // An i128 has room for any drift and any residual.
+  total = i128(@sum.units) + i128(residual.units) - i128(@tuning.drift.units)
+  is_alarm = total >= @tuning.threshold.units
+  @sum = if is_alarm or total < 0 { 0 } else { Degrees.units(Int(total)) }
+  is_alarm
+}
+
+// The sum that's carried into the sample `at`, in thousandths of a degree.
+spec fn sum_before(residuals: [Degrees], tuning: Tuning, at: Int) -> Int {
+  if at <= 0 or at > residuals.size { return 0 }
+  sum = max(sum_before(residuals, tuning, at - 1) + residuals[at - 1].units - tuning.drift.units, 0)
+  if sum >= tuning.threshold.units { 0 } else { sum }
+}
+
+spec fn reaches_threshold(residuals: [Degrees], tuning: Tuning, at: Int) -> Bool {
+  0 <= at < residuals.size
+    and sum_before(residuals, tuning, at) + residuals[at].units - tuning.drift.units
+      >= tuning.threshold.units
+}
+
+// Runs a new detector over the residuals, and says of each one whether it raised an alarm.
+pub fn alarms(residuals: [Degrees], tuning: Tuning) -> List<Bool> {
+  claim result.size == residuals.size
+  claim every at in 0..residuals.size { result[at] == reaches_threshold(residuals, tuning, at) }
+
+  // Whatever came before, a harmless sample never raises an alarm, and a glaring one always does.
+  claim every at, residual in residuals {
+    if residual <= tuning.drift { not result[at] }
+  }
+
+  claim every at, residual in residuals {
+    if residual >= tuning.drift + tuning.threshold { result[at] }
+  }
+
+  var detector = Detector { tuning }, raised = List<Bool>()
+  for at, residual in residuals {
+    invariant detector.tuning == tuning and raised.size == at
+    invariant detector.sum.units == sum_before(residuals, tuning, at)
+    invariant every done in 0..at { raised[done] == reaches_threshold(residuals, tuning, done) }
+
+    raised.push(detector.observe(residual))
+  }
+
+  raised
+}
