@@ -1,3 +1,12 @@
 // Degrees Celsius, to a thousandth. The detector adds these exactly, so a sum that just meets a
 // threshold is never lost to rounding.
 pub type Degrees = Decimal(3)
+
+// The size of a fault or of a source of noise. The limit is far past anything physical, and only
+// keeps the readings small enough to hold to a thousandth of a degree.
+pub type Amount = Degrees where -1_000_000 <= it <= 1_000_000
+
+pub fn short_text(degrees: Degrees) -> Text { degrees.text().without_trailing_zeros() }
+
+expect short_text(2.5) == "2.5"
+expect short_text(100) == "100"
