@@ -1,0 +1,69 @@
+const calm = Recipe { seed: 1, interval: 60, weather: 0, wander: 0, jitter: 0 }
+const noisy = Recipe { seed: 1, interval: 600, weather: 4, wander: 0.5, jitter: 0.3 }
+
+// How far each reading is from that of a day with no noise.
+fn errors(recipe: Recipe) -> List<Reading> {
+  ideal = synthesize(calm, 1)
+  samples = synthesize(recipe, 1)
+  List.filled_by(samples.size, at => samples[at].reading - ideal[at].reading)
+}
+
+fn largest(values: [F64]) -> F64 { values.map(value => value.abs()).max() else 0.0 }
+
+fn largest_step(values: [F64]) -> F64 {
+  largest(List.filled_by(values.size - 1, at => values[at + 1] - values[at]))
+}
+
+fn root_mean_square(values: [F64]) -> F64 {
+  (values.sum(value => value * value) / F64(values.size)).sqrt()
+}
+
+test "the same seed and settings give identical traces" (seed: u64, number: u16) {
+  recipe = Recipe { ..noisy, seed }
+  expect synthesize(recipe, number) == synthesize(recipe, number)
+}
+
+test "no two seeds or trace numbers share a day" {
+  expect synthesize(noisy, 1) != synthesize(noisy, 2)
+  expect synthesize(noisy, 1) != synthesize(Recipe { ..noisy, seed: 2 }, 1)
+  expect synthesize(noisy, 2) != synthesize(Recipe { ..noisy, seed: 2 }, 1)
+}
+
+test "with no noise, the oil is just as expected" {
+  expect synthesize(calm, 1).all(sample => sample.residual() == 0)
+}
+
+test "the load peaks in the evening, the oil follows it, and the day ends as it began" {
+  day = synthesize(calm, 1)
+  busiest = day.find_max_by(sample => sample.reading.load) else panic("a day has samples")
+  hottest = day.find_max_by(sample => sample.reading.oil) else panic("a day has samples")
+  expect 18 * 60 <= busiest < hottest < 23 * 60
+  expect day[0].reading.oil.is_near(day[1439].reading.oil, 0.1)
+}
+
+test "the weather is smooth, keeps to its size, and reaches the residual" {
+  recipe = Recipe { ..calm, weather: 4, seed: u64(each(1..6)) }
+  drift = errors(recipe).map(error => error.ambient)
+  expect 0.5 < largest(drift) <= 4.0
+  expect largest_step(drift) < 0.1
+  expect synthesize(recipe, 1).any(sample => sample.residual() != 0)
+}
+
+test "wander is smooth, and keeps to its size" {
+  wander = errors(Recipe { ..calm, wander: 2, seed: u64(each(1..6)) }).map(error => error.oil)
+  expect 0.5 < largest(wander) <= 2.0
+  expect largest_step(wander) < 0.1
+}
+
+test "jitter has the standard deviation that was asked for" {
+  jitter = errors(Recipe { ..calm, jitter: 2 })
+  expect root_mean_square(jitter.map(error => error.oil)).is_near(2.0, 0.1)
+  expect root_mean_square(jitter.map(error => error.ambient)).is_near(2.0, 0.1)
+  expect root_mean_square(jitter.map(error => error.load)).is_near(0.02, 0.001)
+}
+
+test "the loudest noise still gives residuals" {
+  interval: Interval = each(60, 86_400)
+  recipe = Recipe { seed: 1, interval, weather: 1_000_000, wander: 1_000_000, jitter: 1_000_000 }
+  expect synthesize(recipe, 1).all(sample => sample.residual().abs() < 100_000_000_000)
+}
