@@ -3,6 +3,7 @@ import math { tau }
 import random
 import extra/perlin
 import ./degrees { Amount, Degrees }
+import ./faults { Fault }
 import ./thermal { Reading }
 
 const seconds_per_hour = 3600
@@ -114,4 +115,18 @@ pub fn synthesize(recipe: Recipe, number: Int) -> List<Sample> uses nothing {
   }
 
   samples
+}
+
+// Adds each fault to the oil readings of its samples.
+pub fn inject(edit samples: [Sample], faults: [Fault]) uses nothing {
+  require every fault in faults { fault.end <= samples.size }
+  claim every at in 0..samples.size {
+    if every fault in faults { at < fault.onset or at >= fault.end } {
+      identical(samples[at], (old samples)[at])
+    }
+  }
+
+  for fault in faults {
+    for at in fault.onset..fault.end { samples[at].reading.oil += F64(fault.offset(at)) }
+  }
 }

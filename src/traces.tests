@@ -67,3 +67,19 @@ test "the loudest noise still gives residuals" {
   recipe = Recipe { seed: 1, interval, weather: 1_000_000, wander: 1_000_000, jitter: 1_000_000 }
   expect synthesize(recipe, 1).all(sample => sample.residual().abs() < 100_000_000_000)
 }
+
+test "faults add to the oil readings alone, and to each other where they overlap" {
+  before = synthesize(noisy, 1)
+  var after = copy before
+  inject(edit after, [
+    Fault { shape: :step, size: 2, onset: 1, end: 4 },
+    Fault { shape: :ramp, size: 1, onset: 3, end: 5 },
+  ])
+
+  added: List<Degrees> = [0, 2, 2, 2.5, 1]
+  for at, sample in after {
+    expect sample.residual() - before[at].residual() == (added.get(at) else 0)
+    expect sample.reading.load == before[at].reading.load
+    expect sample.reading.ambient == before[at].reading.ambient
+  }
+}
