@@ -2,7 +2,7 @@
 import math { tau }
 import random
 import extra/perlin
-import ./degrees { Amount, Degrees }
+import ./degrees { Degrees, NoiseLevel }
 import ./faults { Fault }
 import ./thermal { Reading }
 
@@ -13,8 +13,6 @@ const seconds_per_day = 86_400
 pub type Interval = Int
   where 1 <= it <= seconds_per_day and seconds_per_day % it == 0,
     "has to be a number of seconds that divides a day evenly"
-
-pub type NoiseLevel = Amount where it >= 0, "can't be negative"
 
 // All that a trace depends on, apart from its number.
 pub data Recipe {
@@ -34,7 +32,7 @@ pub data Sample { reading: Reading, expected_oil: F64 }
 // How much hotter the oil reads than expected. This is what the detector watches.
 pub fn Sample.residual(self) -> Degrees {
   Degrees.from_float(@reading.oil - @expected_oil, :half_even)
-    else panic("the limit on an Amount keeps the readings in range")
+    else panic("the limits on faults and noise keep the readings in range")
 }
 
 // Sun and wind come with the weather, and act on the tank but not on the shaded thermometer. So the

@@ -1,0 +1,33 @@
+// An experiment: a run of traces, each with the same faults.
+import ./faults { Fault, Request }
+import ./traces { Recipe, Sample }
+
+pub type TraceCount = Int where it >= 1, "has to be 1 or more"
+
+pub type Bench {
+  pub readonly recipe: Recipe,
+  pub readonly trace_count: TraceCount,
+  pub readonly faults: List<Fault>,
+}
+  claim every fault in @faults { fault.end <= @recipe.sample_count() }
+
+pub data FaultOutsideDay { request: Request, last_sample: Int }
+
+pub fn Bench.new(recipe: Recipe, trace_count: TraceCount, requests: [Request]) -> Bench {
+  sample_count = recipe.sample_count()
+  var placed = List<Fault>()
+  for request in requests {
+    fault = request.place(sample_count)
+      else fail FaultOutsideDay { request, last_sample: sample_count - 1 }
+    placed.push(fault)
+  }
+
+  Bench { recipe, trace_count, faults: placed }
+}
+
+// Traces are numbered from 1.
+pub fn Bench.trace(self, number: Int) -> List<Sample> uses nothing {
+  var samples = traces.synthesize(@recipe, number)
+  traces.inject(edit samples, @faults)
+  samples
+}
