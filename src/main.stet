@@ -3,9 +3,12 @@ import cli
 import io
 import system
 import ./bench { Bench, TraceCount }
+import ./cusum { Drift }
 import ./degrees { NoiseLevel }
 import ./export
 import ./faults { Request }
+import ./report
+import ./sweep { Sweep, Thresholds }
 import ./traces { Interval, Recipe }
 
 // Tries a CUSUM detector on synthetic days of transformer oil temperature.
@@ -22,7 +25,18 @@ data Options {
 }
 
 type Command =
-  | trace  // print the traces as CSV
+  | sweep(SweepOptions)  // report each fault's latency and every false alarm, at each threshold
+  | trace                // print the traces as CSV
+
+data SweepOptions {
+  drift: Drift = 0.5,  // how much of each residual the detector ignores
+  // the sums at which to raise an alarm
+  thresholds: Thresholds = Thresholds { values: [1, 2, 4, 8, 16, 32] },
+}
+
+SweepOptions is cli.Cli {
+  drift as "--drift DEGREES", thresholds as "-t --thresholds LIST"
+}
 
 Options is cli.Cli {
   faults as "-f --fault FAULT",
@@ -37,6 +51,8 @@ fn Options.recipe(self) -> Recipe {
   Recipe { seed: @seed, interval: @interval, weather: @weather, wander: @wander, jitter: @jitter }
 }
 
+fn SweepOptions.sweep(self) -> Sweep { Sweep { drift: @drift, thresholds: @thresholds } }
+
 fn report_error(exit_code: u8, message: Str) -> u8 {
   io.report(exit_code, "faultbench: {system.unquoted_line(message)}")
 }
@@ -48,6 +64,7 @@ fn main() -> u8 {
   }
 
   io.with_stdout(write => match options.command {
+    :sweep(asked) => report.write_report(bench, asked.sweep(), write)
     :trace => export.write_csv(bench, write)
   }) catch e {
     return report_error(101, "the output is incomplete: {e.text()}")

@@ -34,6 +34,103 @@ test "asking for more traces leaves the earlier ones as they were" with scenario
   })
 }
 
+// The step adds 1.5 to the sum on each of its four samples, and then the sum loses 0.5 on each. The
+// spike adds 0.5 and then nothing, which trips the threshold of 6.5 only if the step's 6 is left.
+test "with no noise, the latencies are those worked out by hand" with scenarios {
+  with_tool(() => {
+    faults = "-f step:2@10+4 -f spike:1@14+2"
+    expect output_of("sweep {no_noise} --interval 3600 {faults} -t 1.5,3,6.5,7") == """
+      Seed 1: 1 trace of 24 samples, 3600 s apart
+      Weather 0 °C, wander 0 °C, jitter 0 °C, detector drift 0.5 °C
+      Fault 1: step of 2 °C, samples 10 to 13
+      Fault 2: spike of 1 °C, samples 14 to 15
+
+      Trace 1, threshold 1.5
+        fault 1 caught 0 samples after onset
+        fault 2 missed
+        no false alarms
+      Trace 1, threshold 3
+        fault 1 caught 1 sample after onset
+        fault 2 missed
+        no false alarms
+      Trace 1, threshold 6.5
+        fault 1 missed
+        fault 2 caught 0 samples after onset
+        no false alarms
+      Trace 1, threshold 7
+        fault 1 missed
+        fault 2 missed
+        no false alarms
+
+      """
+  })
+}
+
+// Works out one entry of the report from a trace's CSV rows, by the spec's words. It counts in
+// thousandths of a degree, and each span is a fault's first and last samples.
+fn model_entry(rows: [Str], drift: Int, threshold: Int, spans: [(Int, Int)]) -> Text {
+  var sum = 0, alarms = List<Int>(), entry = ""
+  for at, row in rows {
+    residual = (row.cut_last(',').1 else "").replace(".", "").to_int() else panic("not a residual")
+    sum = max(0, sum + residual - drift)
+    if sum >= threshold {
+      alarms.push(at)
+      sum = 0
+    }
+  }
+
+  for index, (first, last) in spans {
+    if alarms.first_where(at => at >= first) is some(at) and at <= last {
+      unit = if at - first == 1 { "sample" } else { "samples" }
+      entry += "  fault {index + 1} caught {at - first} {unit} after onset\n"
+    } else {
+      entry += "  fault {index + 1} missed\n"
+    }
+  }
+
+  wrong = alarms.filter(at => spans.all(((first, last)) => at < first or at > last))
+  listed = wrong.map(at => "{at}").join(" ")
+  entry + match wrong.size {
+    0 => "  no false alarms\n"
+    1 => "  1 false alarm, at {listed}\n"
+    else => "  {wrong.size} false alarms, at {listed}\n"
+  }
+}
+
+type Hour = Int where 0 <= it < 24
+type Small = Int where -2 <= it <= 6
+data SmallFault { shape: faults.Shape, size: Small, first: Hour, last: Hour }
+
+test "the report agrees with a plain detector that reads the CSV" (
+  seed: u64,
+  injected: List<SmallFault>,
+  drift_thousandths: u8,
+) with scenarios {
+  spans =
+    injected.map(fault => (Int(min(fault.first, fault.last)), Int(max(fault.first, fault.last))))
+  var settings = "--seed {seed} --interval 3600 --traces 2 --jitter 1"
+  for index, (first, last) in spans {
+    settings += " -f {injected[index].shape.name}:{injected[index].size}@{first}+{last - first + 1}"
+  }
+
+  with_tool(() => {
+    csv = output_of("trace {settings}")
+    drift = "0.{drift_thousandths.zero_pad(3)}"
+    printed = output_of("sweep {settings} --drift {drift} -t 3,1,8")
+    var expected = ""
+    for number in 1..=2 {
+      rows = csv.lines().filter(row => row.starts_with("{number},"))
+      expected += "\n"
+      for threshold in [3, 1, 8] {
+        expected += "Trace {number}, threshold {threshold}\n"
+        expected += model_entry(rows, drift_thousandths, threshold * 1000, spans)
+      }
+    }
+
+    expect printed.ends_with(expected)
+  })
+}
+
 test "settings that make no sense are refused" with scenarios {
   with_tool(() => {
     expect_refusal("trace -f step:2@1440", "step:2@1440 runs past the day's last sample, 1439")
@@ -45,6 +142,8 @@ test "settings that make no sense are refused" with scenarios {
     expect_refusal("trace --jitter -1", "--jitter must be 0 to 1000000")
     expect_refusal("trace --weather 1000001", "--weather")
     expect_refusal("trace --wander nan", "--wander")
+    expect_refusal("sweep --drift -1", "can't be negative")
+    expect_refusal("sweep --thresholds 2,0", "must be like 2,4.5,8")
   })
 }
 

@@ -1,0 +1,52 @@
+// Words the results of a sweep.
+import ./bench { Bench }
+import ./degrees { short_text }
+import ./faults { Fault }
+import ./scoring { Outcome, Score }
+import ./sweep { Sweep }
+
+fn fault_text(fault: Fault) -> Text {
+  "{fault.shape.name} of {short_text(fault.size)} °C, samples {fault.onset} to {fault.end - 1}"
+}
+
+fn settings_text(bench: Bench, sweep: Sweep) -> Text {
+  recipe = bench.recipe
+  var text = "Seed {recipe.seed}: {bench.trace_count.with_noun("trace", "traces")} of "
+  text += "{recipe.sample_count().with_noun("sample", "samples")}, {recipe.interval} s apart\n"
+  text += "Weather {short_text(recipe.weather)} °C, wander {short_text(recipe.wander)} °C, "
+  text += "jitter {short_text(recipe.jitter)} °C, detector drift {short_text(sweep.drift)} °C\n"
+  for index, fault in bench.faults { text += "Fault {index + 1}: {fault_text(fault)}\n" }
+  text
+}
+
+fn outcome_text(outcome: Outcome) -> Text {
+  match outcome {
+    :caught(latency) => "caught {latency.with_noun("sample", "samples")} after onset"
+    :missed => "missed"
+  }
+}
+
+fn false_alarms_text(samples: [Size]) -> Text {
+  if samples.is_empty() { return "no false alarms" }
+  count = samples.size.with_noun("false alarm", "false alarms")
+  "{count}, at {samples.map(at => "{at}").join(" ")}"
+}
+
+fn score_text(score: Score) -> Text {
+  var text = ""
+  for index, outcome in score.outcomes { text += "  fault {index + 1} {outcome_text(outcome)}\n" }
+  text + "  {false_alarms_text(score.false_alarms)}\n"
+}
+
+// Each trace is written as soon as it's scored, so a long run takes no more memory than a short
+// one.
+pub fn write_report<E>(bench: Bench, sweep: Sweep, write: fn([u8]) fails E) {
+  write(settings_text(bench, sweep))
+  for number in 1..=bench.trace_count {
+    write("\n")
+    for index, score in sweep.score_trace(bench, number) {
+      write("Trace {number}, threshold {short_text(sweep.thresholds.values[index])}\n")
+      write(score_text(score))
+    }
+  }
+}
