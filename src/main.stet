@@ -31,6 +31,7 @@ type Command =
 data SweepOptions {
   drift: Drift = 0.5,  // how much of each residual the detector ignores
   // the sums at which to raise an alarm
+  summary: Bool,       // print only the totals, and not each trace
   thresholds: Thresholds = Thresholds { values: [1, 2, 4, 8, 16, 32] },
 }
 
@@ -64,7 +65,7 @@ fn main() -> u8 {
   }
 
   io.with_stdout(write => match options.command {
-    :sweep(asked) => report.write_report(bench, asked.sweep(), write)
+    :sweep(asked) => report.write_report(bench, asked.sweep(), asked.summary, write)
     :trace => export.write_csv(bench, write)
   }) catch e {
     return report_error(101, "the output is incomplete: {e.text()}")

@@ -62,6 +62,27 @@ test "with no noise, the latencies are those worked out by hand" with scenarios 
         fault 2 missed
         no false alarms
 
+      Latency of fault 1, in samples
+      threshold  caught  missed  fastest  mean  slowest
+            1.5       1       0        0   0.0        0
+              3       1       0        1   1.0        1
+            6.5       0       1        -     -        -
+              7       0       1        -     -        -
+
+      Latency of fault 2, in samples
+      threshold  caught  missed  fastest  mean  slowest
+            1.5       0       1        -     -        -
+              3       0       1        -     -        -
+            6.5       1       0        0   0.0        0
+              7       0       1        -     -        -
+
+      False alarms
+      threshold  count  per fault-free day
+            1.5      0               0.000
+              3      0               0.000
+            6.5      0               0.000
+              7      0               0.000
+
       """
   })
 }
@@ -127,7 +148,16 @@ test "the report agrees with a plain detector that reads the CSV" (
       }
     }
 
-    expect printed.ends_with(expected)
+    expect printed.split_text("\n\n").filter(part => part.starts_with("Trace ")).join("\n\n")
+      == expected.trim()
+  })
+}
+
+test "--summary leaves out the traces, and nothing else" with scenarios {
+  with_tool(() => {
+    command = "sweep --interval 600 --traces 3 --drift 0.1 -f ramp:1@60+20"
+    kept = output_of(command).split_text("\n\n").filter(part => not part.starts_with("Trace "))
+    expect output_of("{command} --summary") == kept.join("\n\n")
   })
 }
 

@@ -1,8 +1,10 @@
 // Words the results of a sweep.
 import ./bench { Bench }
+import ./cusum { Threshold }
 import ./degrees { short_text }
 import ./faults { Fault }
 import ./scoring { Outcome, Score }
+import ./summary { Tally }
 import ./sweep { Sweep }
 
 fn fault_text(fault: Fault) -> Text {
@@ -38,15 +40,25 @@ fn score_text(score: Score) -> Text {
   text + "  {false_alarms_text(score.false_alarms)}\n"
 }
 
-// Each trace is written as soon as it's scored, so a long run takes no more memory than a short
-// one.
-pub fn write_report<E>(bench: Bench, sweep: Sweep, write: fn([u8]) fails E) {
-  write(settings_text(bench, sweep))
-  for number in 1..=bench.trace_count {
-    write("\n")
-    for index, score in sweep.score_trace(bench, number) {
-      write("Trace {number}, threshold {short_text(sweep.thresholds.values[index])}\n")
-      write(score_text(score))
-    }
+fn trace_text(number: Int, thresholds: [Threshold], scores: [Score]) -> Text {
+  var text = "\n"
+  for index, score in scores {
+    text += "Trace {number}, threshold {short_text(thresholds[index])}\n{score_text(score)}"
   }
+
+  text
+}
+
+// Each trace is written as soon as it's scored, so more traces don't take more memory.
+pub fn write_report<E>(bench: Bench, sweep: Sweep, summary_only: Bool, write: fn([u8]) fails E) {
+  write(settings_text(bench, sweep))
+  thresholds = sweep.thresholds.values
+  var tallies = thresholds.map(threshold => Tally(threshold, bench.faults.size))
+  for number in 1..=bench.trace_count {
+    scores = sweep.score_trace(bench, number)
+    for index, score in scores { tallies[index].add(score) }
+    if not summary_only { write(trace_text(number, thresholds, scores)) }
+  }
+
+  write(summary.text(bench, tallies))
 }
