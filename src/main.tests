@@ -26,6 +26,20 @@ test "with no noise, a trace's residuals are its faults" with scenarios {
   })
 }
 
+// People keep a seed to repeat an experiment, so a change to these numbers has to be deliberate.
+test "a seed gives the trace that it always has" with scenarios {
+  with_tool(() => {
+    expect output_of("trace --seed 7 --interval 21600") == """
+      trace,sample,seconds,load,ambient,oil,expected_oil,residual
+      1,0,0,0.488,14.083,41.972,41.006,0.967
+      1,1,21600,0.538,14.256,39.738,39.192,0.546
+      1,2,43200,0.686,22.264,51.531,51.584,-0.053
+      1,3,64800,0.888,23.295,64.761,64.736,0.025
+
+      """
+  })
+}
+
 test "asking for more traces leaves the earlier ones as they were" with scenarios {
   with_tool(() => {
     three = output_of("trace --interval 3600 --traces 3")

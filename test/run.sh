@@ -7,3 +7,25 @@ set -eu
 "$PROGRAM" trace --seed 7 --interval 1 --fault ramp:3@40000 > second.csv
 cmp first.csv second.csv
 test "$(wc -l < first.csv)" -eq 86401
+
+# On that trace, awk's detector finds the same latency and the same false alarms.
+"$PROGRAM" sweep --seed 7 --interval 1 --fault ramp:3@40000 --drift 0.1 --thresholds 5 > report
+awk -F, 'NR > 1 {
+  sub(/\./, "", $8)
+  sum += $8 - 100
+  if (sum < 0) sum = 0
+  if (sum < 5000) next
+  sum = 0
+  if ($2 >= 40000) { print $2 - 40000 > "latency"; exit }
+  print $2
+}' first.csv > expected
+test -s expected
+sed -n 's/.* false alarms, at //p' report | tr ' ' '\n' | diff expected -
+grep -q "fault 1 caught $(cat latency) samples* after onset" report
+
+# The longest traces, with the largest noise and faults and the most extreme thresholds.
+"$PROGRAM" sweep --interval 1 --traces 5 --weather 1000000 --wander 1000000 --jitter 1000000 \
+  --fault step:1000000@86399 --fault spike:-1000000@0+50000 --fault ramp:1000000@10+50000 \
+  --drift 0 --thresholds 0.001,9223372036854775.807 > report
+test "$(grep -c '^Trace ' report)" -eq 10
+test "$(grep -c '^  fault ' report)" -eq 30
