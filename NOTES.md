@@ -14,3 +14,14 @@
 4. The same seed and settings give identical traces.
 5. A fault changes the oil readings while it lasts, and nothing else.
 6. The report leaves out no fault and no false alarm, on any trace or at any threshold.
+
+## Other rules
+- A trace depends only on the seed, its number and the settings. Asking for more traces doesn't change the earlier ones, and every threshold sees the same readings.
+- The sum starts each trace at zero. A fault's onset doesn't reset it, so noise or an earlier fault can shorten a latency.
+- Faults and thresholds are reported in the order given.
+- A fault that doesn't fit in the day is refused, and is never cut short.
+- Temperatures are given to at most three decimal places. A ramp's or a spike's offsets, and the residuals, are rounded to three, so a CSV row's residual can differ by 0.001 from its `oil` less its `expected_oil`.
+- A fault's size and each noise level are at most 1,000,000 °C, so that the readings can be held to three places.
+- Wander and jitter affect all three sensors. For each °C of them, the load sensor is off by 1% of the rated load.
+- The oil feels 15% more of the weather than the ambient sensor shows, which is how weather causes false alarms.
+- The exit code is 0 whatever was caught or missed, 2 for a bad option, and 101 if the output couldn't be written.
