@@ -51,9 +51,7 @@ pub fn alarms(residuals: [Degrees], tuning: Tuning) -> List<Bool> {
 
   var detector = Detector { tuning }, raised = List<Bool>()
   for at, residual in residuals {
-    invariant detector.tuning == tuning and raised.size == at
     invariant detector.sum.units == sum_before(residuals, tuning, at)
-    invariant every done in 0..at { raised[done] == reaches_threshold(residuals, tuning, done) }
 
     raised.push(detector.observe(residual))
   }

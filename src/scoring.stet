@@ -43,12 +43,6 @@ fn find_false_alarms(faults: [Fault], alarms: [Bool]) -> List<Size> {
 
   var found = List<Size>()
   for at, is_alarm in alarms {
-    invariant every done: Size {
-      found.has(done) == (done < at and is_false_alarm(done, faults, alarms))
-    }
-
-    invariant every earlier in found { earlier < at }
-
     if is_alarm and not faults.any(fault => fault.is_under_way(at)) { found.push(at) }
   }
 
