@@ -31,8 +31,8 @@ type Command =
 data SweepOptions {
   drift: Drift = 0.5,  // how much of each residual the detector ignores
   // the sums at which to raise an alarm
-  summary: Bool,       // print only the totals, and not each trace
   thresholds: Thresholds = Thresholds { values: [1, 2, 4, 8, 16, 32] },
+  summary: Bool,  // print only the totals, and not each trace
 }
 
 SweepOptions is cli.Cli {
