@@ -14,6 +14,18 @@ pub type Bench {
 pub data FaultOutsideDay { request: Request, last_sample: Int }
 
 pub fn Bench.new(recipe: Recipe, trace_count: TraceCount, requests: [Request]) -> Bench {
+  claim succeeds == every request in requests { request.fits(recipe.sample_count()) }
+  claim if succeeds {
+    result.recipe == recipe and result.trace_count == trace_count
+  }
+
+  // Every fault is kept, whole and in the order given.
+  claim if succeeds {
+    result.faults.size == requests.size and every index, request in requests {
+      request.is_met_by(result.faults[index], recipe.sample_count())
+    }
+  }
+
   sample_count = recipe.sample_count()
   var placed = List<Fault>()
   for request in requests {

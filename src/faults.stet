@@ -58,15 +58,22 @@ pub Request is FromText {
   }
 }
 
+pub spec fn Request.fits(self, sample_count: Int) -> Bool {
+  @onset + (@length else 1) <= sample_count
+}
+
+// Whether the fault is just what was asked for, in a trace of this many samples.
+pub spec fn Request.is_met_by(self, fault: Fault, sample_count: Int) -> Bool {
+  fault.shape == @shape
+    and fault.size == @size
+    and fault.onset == @onset
+    and fault.end == if @length is some(length) { @onset + length } else { sample_count }
+}
+
 // Returns none unless the whole fault fits in a trace of this many samples.
 pub fn Request.place(self, sample_count: Size) -> Fault? {
-  claim (result is not none) == (@onset + (@length else 1) <= sample_count)
-  claim if result is some(fault) {
-    fault.shape == @shape
-      and fault.size == @size
-      and fault.onset == @onset
-      and fault.end == if @length is some(length) { @onset + length } else { sample_count }
-  }
+  claim (result is not none) == @fits(sample_count)
+  claim if result is some(fault) { @is_met_by(fault, sample_count) }
 
   end = if @length is some(length) { @onset + length } else { sample_count }
   if @onset >= end or end > sample_count { return none }

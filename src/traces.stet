@@ -23,7 +23,12 @@ pub data Recipe {
   jitter: NoiseLevel,   // the standard deviation of a thermometer's error from sample to sample
 }
 
-pub fn Recipe.sample_count(self) -> Size { seconds_per_day / @interval }
+pub fn Recipe.sample_count(self) -> Size {
+  // The samples cover exactly one day.
+  claim result * @interval == 24 * 60 * 60
+
+  seconds_per_day / @interval
+}
 
 // `expected_oil` is what the thermal model makes of the load and ambient readings so far. It never
 // looks at the oil readings, so it can't follow a fault and hide it.
