@@ -11,9 +11,25 @@ pub data Fault { shape: Shape, size: Amount, onset: Size, end: Size } where onse
 
 pub fn Fault.is_under_way(self, at: Int) -> Bool { @onset <= at < @end }
 
+// Whether `value` is `part / whole` of `size`, to the nearest thousandth of a degree.
+spec fn is_share_of(value: Degrees, size: Degrees, part: Int, whole: Int) -> Bool {
+  -whole <= 2 * (value.units * whole - size.units * part) <= whole
+}
+
 // How much the fault adds to the oil reading of one of its samples.
 pub fn Fault.offset(self, at: Int) -> Degrees {
   require @is_under_way(at)
+  claim never panics
+  claim match @shape {
+    :step => result == @size
+    :ramp => is_share_of(result, @size, at + 1 - @onset, @end - @onset)
+    :spike => is_share_of(result, @size, @end - at, @end - @onset)
+  }
+
+  // A fault never goes past its size or the other way, and it does reach its size.
+  claim min(@size.units, 0) <= result.units <= max(@size.units, 0)
+  claim if @shape is :ramp and at == @end - 1 { result == @size }
+  claim if @shape is :spike and at == @onset { result == @size }
 
   length = @end - @onset
   share = match @shape {

@@ -10,6 +10,11 @@ test "each shape, sample by sample" {
   expect offsets(:ramp, -1, 3) == [-0.333, -0.667, -1]
 }
 
+test "an offset that's halfway between two thousandths goes to the even one" {
+  expect offsets(:ramp, 0.002, 4) == [0, 0.001, 0.002, 0.002]
+  expect offsets(:spike, -0.002, 4) == [-0.002, -0.002, -0.001, 0]
+}
+
 test "a fault of one sample has its full size" { expect offsets(each(Shape.all), 3, 1) == [3] }
 
 test "a fault is read with or without a length" {
