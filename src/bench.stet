@@ -39,6 +39,8 @@ pub fn Bench.new(recipe: Recipe, trace_count: TraceCount, requests: [Request]) -
 
 // Traces are numbered from 1.
 pub fn Bench.trace(self, number: Int) -> List<Sample> uses nothing {
+  claim traces.differs_by_faults(result, traces.synthesize(@recipe, number), @faults)
+
   var samples = traces.synthesize(@recipe, number)
   traces.inject(edit samples, @faults)
   samples

@@ -120,16 +120,46 @@ pub fn synthesize(recipe: Recipe, number: Int) -> List<Sample> uses nothing {
   samples
 }
 
+// The oil reading of the sample `at`, once each fault that's under way there has been added in
+// turn.
+spec fn oil_with_faults(oil: F64, faults: [Fault], at: Int) -> F64 {
+  last = faults.last() else return oil
+  earlier = oil_with_faults(oil, faults[..faults.size - 1], at)
+  if last.onset <= at < last.end { earlier + F64(last.offset(at)) } else { earlier }
+}
+
+// Whether `faulty` is `healthy` with the faults added to its oil readings, and no other change.
+pub spec fn differs_by_faults(faulty: [Sample], healthy: [Sample], faults: [Fault]) -> Bool {
+  faulty.size == healthy.size and every at, sample in healthy {
+    oil = oil_with_faults(sample.reading.oil, faults, at)
+    identical(faulty[at], Sample { ..sample, reading: Reading { ..sample.reading, oil } })
+  }
+}
+
 // Adds each fault to the oil readings of its samples.
 pub fn inject(edit samples: [Sample], faults: [Fault]) uses nothing {
   require every fault in faults { fault.end <= samples.size }
+  claim differs_by_faults(samples, old samples, faults)
+
+  // A fault leaves no mark before its onset or after its end.
   claim every at in 0..samples.size {
     if every fault in faults { at < fault.onset or at >= fault.end } {
       identical(samples[at], (old samples)[at])
     }
   }
 
-  for fault in faults {
-    for at in fault.onset..fault.end { samples[at].reading.oil += F64(fault.offset(at)) }
+  for index, fault in faults {
+    invariant differs_by_faults(samples, old samples, faults[..index])
+
+    for at in fault.onset..fault.end {
+      invariant samples.size == (old samples).size
+      invariant every other, sample in old samples {
+        added = if other < at { faults[..index + 1] } else { faults[..index] }
+        oil = oil_with_faults(sample.reading.oil, added, other)
+        identical(samples[other], Sample { ..sample, reading: Reading { ..sample.reading, oil } })
+      }
+
+      samples[at].reading.oil += F64(fault.offset(at))
+    }
   }
 }

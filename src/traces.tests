@@ -81,5 +81,6 @@ test "faults add to the oil readings alone, and to each other where they overlap
     expect sample.residual() - before[at].residual() == (added.get(at) else 0)
     expect sample.reading.load == before[at].reading.load
     expect sample.reading.ambient == before[at].reading.ambient
+    expect sample.expected_oil == before[at].expected_oil
   }
 }
