@@ -1,4 +1,5 @@
 // An experiment: a run of traces, each with the same faults.
+import ./degrees { Degrees }
 import ./faults { Fault, Request }
 import ./traces { Recipe, Sample }
 
@@ -44,4 +45,12 @@ pub fn Bench.trace(self, number: Int) -> List<Sample> uses nothing {
   var samples = traces.synthesize(@recipe, number)
   traces.inject(edit samples, @faults)
   samples
+}
+
+// What the detector sees of a trace.
+pub fn Bench.residuals(self, number: Int) -> List<Degrees> uses nothing {
+  claim result.size == @recipe.sample_count()
+  claim every at, sample in @trace(number) { result[at] == sample.residual() }
+
+  @trace(number).map(sample => sample.residual())
 }

@@ -26,6 +26,14 @@ spec fn is_false_alarm(at: Int, faults: [Fault], alarms: [Bool]) -> Bool {
     and every fault in faults { at < fault.onset or at >= fault.end }
 }
 
+// Whether the score has each fault's outcome, and every false alarm once and in order.
+pub spec fn Score.is_right_for(self, faults: [Fault], alarms: [Bool]) -> Bool {
+  @outcomes.size == faults.size
+    and (every index, fault in faults { is_right(@outcomes[index], fault, alarms) })
+    and (every at: Size { @false_alarms.has(at) == is_false_alarm(at, faults, alarms) })
+    and every index in 1..@false_alarms.size { @false_alarms[index - 1] < @false_alarms[index] }
+}
+
 fn outcome_of(fault: Fault, alarms: [Bool]) -> Outcome {
   require fault.end <= alarms.size
   claim is_right(result, fault, alarms)
@@ -51,17 +59,7 @@ fn find_false_alarms(faults: [Fault], alarms: [Bool]) -> List<Size> {
 
 pub fn score(faults: [Fault], alarms: [Bool]) -> Score {
   require every fault in faults { fault.end <= alarms.size }
-  claim result.outcomes.size == faults.size
-  claim every index, fault in faults { is_right(result.outcomes[index], fault, alarms) }
-
-  // Every false alarm is listed, once and in order.
-  claim every at: Size {
-    result.false_alarms.has(at) == is_false_alarm(at, faults, alarms)
-  }
-
-  claim every index in 1..result.false_alarms.size {
-    result.false_alarms[index - 1] < result.false_alarms[index]
-  }
+  claim result.is_right_for(faults, alarms)
 
   // A detector never gets the credit for an alarm that it's also blamed for.
   claim every index, fault in faults {

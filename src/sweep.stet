@@ -27,7 +27,29 @@ pub fn Sweep.score_trace(self, bench: Bench, number: Int) -> List<Score> uses no
   claim result.size == @thresholds.values.size
   claim every score in result { score.outcomes.size == bench.faults.size }
 
-  residuals = bench.trace(number).map(sample => sample.residual())
+  // Each score comes from its own threshold, the given drift, and this trace's residuals.
+  claim every index, threshold in @thresholds.values {
+    alarms = cusum.alarms(bench.residuals(number), Tuning { drift: @drift, threshold })
+    result[index].is_right_for(bench.faults, alarms)
+  }
+
+  // A fault is never missed if one of its residuals is glaring.
+  claim every index, threshold in @thresholds.values {
+    every which, fault in bench.faults {
+      every at in fault.onset..fault.end {
+        if bench.residuals(number)[at] >= @drift + threshold {
+          result[index].outcomes[which] is :caught(latency) and fault.onset + latency <= at
+        }
+      }
+    }
+  }
+
+  // A harmless residual is never blamed for a false alarm.
+  claim every score in result {
+    every at in score.false_alarms { bench.residuals(number)[at] > @drift }
+  }
+
+  residuals = bench.residuals(number)
   @thresholds.values.map(threshold => {
     scoring.score(bench.faults, cusum.alarms(residuals, Tuning { drift: @drift, threshold }))
   })
