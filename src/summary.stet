@@ -8,9 +8,43 @@ import ./scoring { Outcome, Score }
 // The latencies of one fault, on the traces where it was caught.
 data Latencies { count: Int, total: Int, fastest: Int, slowest: Int }
 
-type FaultTally { caught: Latencies? = none, missed: Int = 0 }
+spec fn latencies_in(outcomes: [Outcome]) -> [Int] {
+  outcomes.flat_map(outcome => if outcome is :caught(latency) { [Int(latency)] } else { [] })
+}
+
+spec fn Latencies.sums_up(self, latencies: [Int]) -> Bool {
+  @count == latencies.size
+    and @total == latencies.sum()
+    and latencies.has(@fastest)
+    and latencies.has(@slowest)
+    and every latency in latencies { @fastest <= latency <= @slowest }
+}
+
+// `outcomes` has all that were added. Only proofs see it, so it takes no memory.
+type FaultTally {
+  caught: Latencies? = none,
+  missed: Int = 0,
+  outcomes: ProofOnly<List<Outcome>> = proof_only([]),
+}
+  claim @missed == @outcomes.count(outcome => outcome is :missed)
+  claim match @caught {
+    some(caught) => caught.sums_up(latencies_in(@outcomes))
+    none => latencies_in(@outcomes).size == 0
+  }
+
+  // No outcome is lost or counted twice.
+  claim (@caught?.count else 0) + @missed == @outcomes.size
+
+  // The mean has a value, which is between the fastest and the slowest.
+  claim if @caught is some(caught) {
+    caught.count > 0
+      and caught.fastest * caught.count <= caught.total <= caught.slowest * caught.count
+  }
 
 fn FaultTally.add(edit self, outcome: Outcome) {
+  claim @outcomes == old @outcomes + [outcome]
+
+  @outcomes = proof_only(@outcomes + [outcome])
   match outcome {
     :missed => @missed += 1
     :caught(latency) => {
@@ -31,30 +65,67 @@ fn FaultTally.cells(self) -> List<Text> {
   ["{caught.count}", "{@missed}", "{caught.fastest}", mean, "{caught.slowest}"]
 }
 
-// The results so far at one threshold.
-pub type Tally { threshold: Threshold, faults: List<FaultTally>, false_alarms: Int = 0 }
+// The results so far at one threshold. `scores` has all that were added, for proofs.
+pub type Tally {
+  pub readonly threshold: Threshold,
+  faults: List<FaultTally>,
+  false_alarms: Int = 0,
+  pub readonly scores: ProofOnly<List<Score>> = proof_only([]),
+}
+  claim @false_alarms == @scores.sum(score => score.false_alarms.size)
+
+  // Each fault's totals are made of its own outcome in each score.
+  claim every score in @scores { score.outcomes.size == @faults.size }
+  claim every index, fault in @faults {
+    fault.outcomes.size == @scores.size
+      and every trace, score in @scores { fault.outcomes[trace] == score.outcomes[index] }
+  }
+
+  // For each fault, caught and missed add up to the number of traces.
+  claim every fault in @faults { (fault.caught?.count else 0) + fault.missed == @scores.size }
 
 pub fn Tally.new(threshold: Threshold, fault_count: Size) -> Tally {
+  claim result.threshold == threshold and result.faults.size == fault_count
+  claim result.scores.size == 0
+
   Tally { threshold, faults: List.filled(fault_count, FaultTally {}) }
 }
 
 pub fn Tally.add(edit self, score: Score) {
   require score.outcomes.size == @faults.size
+  claim @scores == old @scores + [score]
+  claim @threshold == old @threshold
 
+  @scores = proof_only(@scores + [score])
   @false_alarms += score.false_alarms.size
-  for index, outcome in score.outcomes { @faults[index].add(outcome) }
+  for index, outcome in score.outcomes {
+    invariant @faults.size == score.outcomes.size
+    invariant every other, fault in @faults {
+      before = (old @faults)[other].outcomes
+      fault.outcomes == if other < index { before + [score.outcomes[other]] } else { before }
+    }
+
+    @faults[index].add(outcome)
+  }
+}
+
+fn fault_free_samples(bench: Bench) -> Int {
+  claim result == range_list(0, bench.recipe.sample_count()).count(at => {
+    every fault in bench.faults { at < fault.onset or at >= fault.end }
+  })
+
+  var free = 0
+  for at in 0..bench.recipe.sample_count() {
+    if not bench.faults.any(fault => fault.is_under_way(at)) { free += 1 }
+  }
+
+  free
 }
 
 // No alarm is false while a fault is under way, so a rate over all of the time would look better
 // for every fault that was added. This counts only the rest.
 fn fault_free_days(bench: Bench) -> F64 {
-  sample_count = bench.recipe.sample_count()
-  var free = 0
-  for at in 0..sample_count {
-    if not bench.faults.any(fault => fault.is_under_way(at)) { free += 1 }
-  }
-
-  F64(bench.trace_count) * F64(free) / F64(sample_count)
+  F64(bench.trace_count) * F64(fault_free_samples(bench)) / F64(bench.recipe.sample_count())
 }
 
 fn table_text(header: List<Text>, rows: List<List<Text>>) -> Text {
