@@ -49,14 +49,59 @@ fn trace_text(number: Int, thresholds: [Threshold], scores: [Score]) -> Text {
   text
 }
 
+// Whether each threshold's tally has had its score on each of the first `count` traces, and no
+// other.
+spec fn has_tallied(tallies: [Tally], bench: Bench, sweep: Sweep, count: Int) -> Bool {
+  tallies.size == sweep.thresholds.values.size and every index, tally in tallies {
+    tally.threshold == sweep.thresholds.values[index]
+      and tally.scores.size == count
+      and every earlier, score in tally.scores {
+        sweep.score_trace(bench, earlier + 1) returns _
+          and score == sweep.score_trace(bench, earlier + 1)[index]
+      }
+  }
+}
+
 // Each trace is written as soon as it's scored, so more traces don't take more memory.
 pub fn write_report<E>(bench: Bench, sweep: Sweep, summary_only: Bool, write: fn([u8]) fails E) {
+  // Every trace gets its entry, once and in order, with its own scores.
+  claim before trace_text(number, listed, scores) {
+    number == trace_text.calls.size + 1
+      and listed == sweep.thresholds.values
+      and scores == sweep.score_trace(bench, number)
+  }
+
+  claim if succeeds {
+    trace_text.calls.size == if summary_only { 0 } else { bench.trace_count }
+  }
+
+  // The totals are made of those same scores, whether or not the entries are printed.
+  claim before summary.text(totaled, tallies) {
+    totaled == bench and has_tallied(tallies, bench, sweep, bench.trace_count)
+  }
+
+  claim if succeeds { summary.text.calls.size == 1 }
+
   write(settings_text(bench, sweep))
   thresholds = sweep.thresholds.values
   var tallies = thresholds.map(threshold => Tally(threshold, bench.faults.size))
   for number in 1..=bench.trace_count {
+    invariant has_tallied(tallies, bench, sweep, number - 1)
+    invariant trace_text.calls.size == if summary_only { 0 } else { number - 1 }
+
     scores = sweep.score_trace(bench, number)
-    for index, score in scores { tallies[index].add(score) }
+    spec earlier = tallies
+    for index, score in scores {
+      invariant tallies.size == earlier.size
+      invariant every other, tally in tallies {
+        tally.threshold == earlier[other].threshold
+          and tally.scores
+            == earlier[other].scores + if other < index { [scores[other]] } else { [] }
+      }
+
+      tallies[index].add(score)
+    }
+
     if not summary_only { write(trace_text(number, thresholds, scores)) }
   }
 
