@@ -58,7 +58,33 @@ fn report_error(exit_code: u8, message: Str) -> u8 {
   io.report(exit_code, "faultbench: {system.unquoted_line(message)}")
 }
 
+spec fn Options.asks_for(self, bench: Bench) -> Bool {
+  recipe = bench.recipe
+  (recipe.seed, recipe.interval, bench.trace_count) == (@seed, @interval, @traces)
+    and (recipe.weather, recipe.wander, recipe.jitter) == (@weather, @wander, @jitter)
+    and bench.faults.size == @faults.size
+    and every index, request in @faults {
+      request.is_met_by(bench.faults[index], recipe.sample_count())
+    }
+}
+
 fn main() -> u8 {
+  // Both commands run just the experiment that the options ask for.
+  claim before export.write_csv(bench, _) {
+    any cli.read<Options>(_, _, _, _, _) returned options {
+      options.asks_for(bench) and options.command is :trace
+    }
+  }
+
+  claim before report.write_report(bench, sweep, summary_only, _) {
+    any cli.read<Options>(_, _, _, _, _) returned options {
+      options.asks_for(bench)
+        and options.command is :sweep(asked)
+        and (sweep.drift, sweep.thresholds) == (asked.drift, asked.thresholds)
+        and summary_only == asked.summary
+    }
+  }
+
   options = cli.read<Options>("faultbench") catch e { return cli.report(e) }
   bench = Bench(options.recipe(), options.traces, options.faults) catch e {
     return report_error(2, "--fault {e.request} runs past the day's last sample, {e.last_sample}")
