@@ -136,18 +136,26 @@ type Hour = Int where 0 <= it < 24
 type Small = Int where -2 <= it <= 6
 data SmallFault { shape: faults.Shape, size: Small, first: Hour, last: Hour }
 
+fn SmallFault.span(self) -> (Int, Int) { (min(@first, @last), max(@first, @last)) }
+
+fn SmallFault.option(self) -> Text {
+  (first, last) = @span()
+  "-f {@shape.name}:{@size}@{first}+{last - first + 1}"
+}
+
+// Noisy days of 24 samples.
+fn noisy_settings(seed: u64, trace_count: Int, injected: [SmallFault]) -> Text {
+  fault_options = injected.map(fault => fault.option()).join(" ")
+  "--seed {seed} --interval 3600 --traces {trace_count} --jitter 1 {fault_options}"
+}
+
 test "the report agrees with a plain detector that reads the CSV" (
   seed: u64,
   injected: List<SmallFault>,
   drift_thousandths: u8,
 ) with scenarios {
-  spans =
-    injected.map(fault => (Int(min(fault.first, fault.last)), Int(max(fault.first, fault.last))))
-  var settings = "--seed {seed} --interval 3600 --traces 2 --jitter 1"
-  for index, (first, last) in spans {
-    settings += " -f {injected[index].shape.name}:{injected[index].size}@{first}+{last - first + 1}"
-  }
-
+  spans = injected.map(fault => fault.span())
+  settings = noisy_settings(seed, 2, injected)
   with_tool(() => {
     csv = output_of("trace {settings}")
     drift = "0.{drift_thousandths.zero_pad(3)}"
@@ -164,6 +172,83 @@ test "the report agrees with a plain detector that reads the CSV" (
 
     expect printed.split_text("\n\n").filter(part => part.starts_with("Trace ")).join("\n\n")
       == expected.trim()
+  })
+}
+
+// The numbers that follow `label` in the entries for one threshold.
+fn entry_numbers(printed: Str, threshold: Int, label: Str) -> List<Int> {
+  var numbers = List<Int>(), is_wanted = false
+  for line in printed.lines() {
+    if line.starts_with("Trace ") { is_wanted = line.ends_with(", threshold {threshold}") }
+    if is_wanted and line.cut_text(label).1 is some(rest) {
+      numbers.append(rest.words().filter_map(word => word.to_int()))
+    }
+  }
+
+  numbers
+}
+
+// Divides in whole numbers, and rounds a half up.
+fn ratio_text(top: Int, bottom: Int, places: Int) -> Text {
+  if bottom == 0 { return "-" }
+  scale = 10.pow(places)
+  rounded = (2 * top * scale + bottom) / (2 * bottom)
+  "{rounded / scale}.{(rounded % scale).zero_pad(places)}"
+}
+
+// Works out the totals of a report on hourly samples from its own entries, with one space between
+// columns.
+fn totals_from_entries(
+  printed: Str,
+  trace_count: Int,
+  thresholds: [Int],
+  spans: [(Int, Int)],
+) -> List<Text> {
+  var lines = List<Text>()
+  for fault in 1..=spans.size {
+    lines.push("Latency of fault {fault}, in samples")
+    lines.push("threshold caught missed fastest mean slowest")
+    for threshold in thresholds {
+      caught = entry_numbers(printed, threshold, "fault {fault} caught")
+      spread = if caught.min() is some(fastest) and caught.max() is some(slowest) {
+        "{fastest} {ratio_text(caught.sum(), caught.size, places: 1)} {slowest}"
+      } else {
+        "- - -"
+      }
+
+      lines.push("{threshold} {caught.size} {trace_count - caught.size} {spread}")
+    }
+  }
+
+  var free_hours = 0
+  for hour in 0..24 {
+    if spans.all(((first, last)) => hour < first or hour > last) { free_hours += trace_count }
+  }
+
+  lines.push("False alarms")
+  lines.push("threshold count per fault-free day")
+  for threshold in thresholds {
+    count = entry_numbers(printed, threshold, ", at").size
+    lines.push("{threshold} {count} {ratio_text(count * 24, free_hours, places: 3)}")
+  }
+
+  lines
+}
+
+// The lines after the settings and the entries, with one space between columns.
+fn printed_totals(printed: Str) -> List<Text> {
+  tables = printed.split_text("\n\n").list()[1..].filter(part => not part.starts_with("Trace "))
+  tables.flat_map(part => part.lines()).map(line => line.words().list().join(" "))
+}
+
+test "the totals of several noisy traces agree with the report's own entries" (
+  seed: u64,
+  injected: List<SmallFault>,
+) with scenarios {
+  spans = injected.map(fault => fault.span())
+  with_tool(() => {
+    printed = output_of("sweep {noisy_settings(seed, 5, injected)} --drift 0.2 -t 3,1,8")
+    expect printed_totals(printed) == totals_from_entries(printed, 5, [3, 1, 8], spans)
   })
 }
 
