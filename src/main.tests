@@ -40,6 +40,17 @@ test "a seed gives the trace that it always has" with scenarios {
   })
 }
 
+test "a seed's later traces are those that it always has given" with scenarios {
+  with_tool(() => {
+    expect output_of("trace --seed 7 --interval 43200 --traces 3").lines()[3..] == [
+      "2,0,0,0.490,16.003,38.248,38.919,-0.672",
+      "2,1,43200,0.680,19.250,51.005,50.588,0.417",
+      "3,0,0,0.488,12.029,34.346,34.848,-0.502",
+      "3,1,43200,0.696,20.824,52.905,52.827,0.077",
+    ]
+  })
+}
+
 test "asking for more traces leaves the earlier ones as they were" with scenarios {
   with_tool(() => {
     three = output_of("trace --interval 3600 --traces 3")
@@ -172,6 +183,50 @@ test "the report agrees with a plain detector that reads the CSV" (
 
     expect printed.split_text("\n\n").filter(part => part.starts_with("Trace ")).join("\n\n")
       == expected.trim()
+  })
+}
+
+// A CSV row's readings, in thousandths.
+data Row { load: Int, ambient: Int, oil: Int, expected_oil: Int, residual: Int }
+
+fn rows_of(csv: Str) -> List<Row> {
+  csv.lines()[1..].map(line => {
+    cells = line.split(',').map(cell => cell.replace(".", "").to_int() else panic("not a number"))
+    [_, _, _, load, ambient, oil, expected_oil, residual] = cells else panic("not a row")
+    Row { load, ambient, oil, expected_oil, residual }
+  })
+}
+
+// What a fault adds at an hour, in thousandths of a degree, by README.md's words and unrounded.
+fn SmallFault.added_at(self, hour: Int) -> F64 {
+  (first, last) = @span()
+  if hour < first or hour > last { return 0.0 }
+  size = 1000.0 * F64(@size)
+  each_sample = size / F64(last - first + 1)
+  match @shape {
+    :step => size
+    :ramp => size - each_sample * F64(last - hour)
+    :spike => size - each_sample * F64(hour - first)
+  }
+}
+
+test "in the CSV, faults move the oil and the residual, and nothing else" (
+  seed: u64,
+  injected: List<SmallFault>,
+) with scenarios {
+  with_tool(() => {
+    healthy = rows_of(output_of("trace {noisy_settings(seed, 2, [])}"))
+    faulty = rows_of(output_of("trace {noisy_settings(seed, 2, injected)}"))
+    expect healthy.size == 48 and faulty.size == 48
+    for at, row in faulty {
+      // Each fault's offset is rounded to a thousandth, so it may be out by half of one.
+      added = injected.sum(fault => fault.added_at(at % 24))
+      rounding = 0.5 * F64(injected.count(fault => fault.added_at(at % 24) != 0.0))
+      moved = row.oil - healthy[at].oil
+      expect (F64(moved) - added).abs() <= rounding + 1e-6
+      expect row == Row { ..healthy[at], oil: row.oil, residual: healthy[at].residual + moved }
+      expect (row.residual - (row.oil - row.expected_oil)).abs() <= 1
+    }
   })
 }
 

@@ -29,6 +29,20 @@ test "no two seeds or trace numbers share a day" {
   expect synthesize(noisy, 2) != synthesize(Recipe { ..noisy, seed: 2 }, 1)
 }
 
+test "every bit of the seed counts" {
+  flipped = noisy.seed ^ (u64(1) << each(0..64))
+  expect synthesize(noisy, 1) != synthesize(Recipe { ..noisy, seed: flipped }, 1)
+}
+
+test "the expected oil follows the load and ambient readings, and not the oil's" (seed: u64) {
+  day = synthesize(Recipe { ..noisy, seed }, 1)
+  for at in 1..day.size {
+    reading = day[at].reading
+    expect day[at].expected_oil
+      == thermal.oil_after(600.0, day[at - 1].expected_oil, reading.load, reading.ambient)
+  }
+}
+
 test "with no noise, the oil is just as expected" {
   expect synthesize(calm, 1).all(sample => sample.residual() == 0)
 }
@@ -49,10 +63,19 @@ test "the weather is smooth, keeps to its size, and reaches the residual" {
   expect synthesize(recipe, 1).any(sample => sample.residual() != 0)
 }
 
-test "wander is smooth, and keeps to its size" {
-  wander = errors(Recipe { ..calm, wander: 2, seed: u64(each(1..6)) }).map(error => error.oil)
-  expect 0.5 < largest(wander) <= 2.0
-  expect largest_step(wander) < 0.1
+test "each sensor has its own wander, which is smooth and keeps to its size" {
+  wander = errors(Recipe { ..calm, wander: 2, seed: u64(each(1..6)) })
+  oil = wander.map(error => error.oil)
+  ambient = wander.map(error => error.ambient)
+  load_percent = wander.map(error => 100.0 * error.load)
+  for sensor in [oil, ambient, load_percent] {
+    expect 0.5 < largest(sensor) <= 2.0
+    expect largest_step(sensor) < 0.1
+  }
+
+  expect largest(wander.map(error => error.oil - error.ambient)) > 0.1
+  expect largest(wander.map(error => error.oil - 100.0 * error.load)) > 0.1
+  expect largest(wander.map(error => error.ambient - 100.0 * error.load)) > 0.1
 }
 
 test "jitter has the standard deviation that was asked for" {
