@@ -315,6 +315,36 @@ test "--summary leaves out the traces, and nothing else" with scenarios {
   })
 }
 
+test "the report starts with each setting, under its own name" with scenarios {
+  with_tool(() => {
+    noise = "--weather 1.5 --wander 2.25 --jitter 0.125"
+    command = "sweep --seed 9 --traces 2 --interval 7200 {noise} --drift 0.75"
+    expect output_of("{command} -f ramp:-3@8 -f step:0.5@1+2").starts_with("""
+      Seed 9: 2 traces of 12 samples, 7200 s apart
+      Weather 1.5 °C, wander 2.25 °C, jitter 0.125 °C, detector drift 0.75 °C
+      Fault 1: ramp of -3 °C, samples 8 to 11
+      Fault 2: step of 0.5 °C, samples 1 to 2
+
+      Trace 1,
+      """)
+  })
+}
+
+test "faults on both sides of the command are kept, but only the last thresholds" with scenarios {
+  with_tool(() => {
+    expect output_of("-f step:1@5 sweep --interval 3600 -t 1 -f ramp:2@3 -t 2,4")
+      == output_of("sweep --interval 3600 -f step:1@5 -f ramp:2@3 -t 2,4")
+  })
+}
+
+test "the default settings are those that the help gives" with scenarios {
+  with_tool(() => {
+    recipe = "--seed 1 --traces 1 --interval 60 --weather 4 --wander 0.5 --jitter 0.3"
+    expect output_of("sweep") == output_of("sweep {recipe} --drift 0.5 -t 1,2,4,8,16,32")
+    expect output_of("sweep --help").contains("(1,2,4,8,16,32 by default)")
+  })
+}
+
 test "settings that make no sense are refused" with scenarios {
   with_tool(() => {
     expect_refusal("trace -f step:2@1440", "step:2@1440 runs past the day's last sample, 1439")

@@ -55,3 +55,13 @@ sed -n '/^Latency/,$p' report | awk '/^ *[0-9]/ { $1 = $1; print }' | diff expec
   --drift 0 --thresholds 0.001,9223372036854775.807 > report
 test "$(grep -c '^Trace ' report)" -eq 10
 test "$(grep -c '^  fault ' report)" -eq 30
+
+# Output that can't be written is never passed off as complete.
+if [ -w /dev/full ]; then
+  for command in sweep trace; do
+    status=0
+    "$PROGRAM" "$command" > /dev/full 2> message || status=$?
+    test "$status" -eq 101
+    grep -q 'the output is incomplete' message
+  done
+fi
