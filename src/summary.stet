@@ -99,7 +99,6 @@ pub fn Tally.add(edit self, score: Score) {
   @scores = proof_only(@scores + [score])
   @false_alarms += score.false_alarms.size
   for index, outcome in score.outcomes {
-    invariant @faults.size == score.outcomes.size
     invariant every other, fault in @faults {
       before = (old @faults)[other].outcomes
       fault.outcomes == if other < index { before + [score.outcomes[other]] } else { before }

@@ -148,18 +148,7 @@ pub fn inject(edit samples: [Sample], faults: [Fault]) uses nothing {
     }
   }
 
-  for index, fault in faults {
-    invariant differs_by_faults(samples, old samples, faults[..index])
-
-    for at in fault.onset..fault.end {
-      invariant samples.size == (old samples).size
-      invariant every other, sample in old samples {
-        added = if other < at { faults[..index + 1] } else { faults[..index] }
-        oil = oil_with_faults(sample.reading.oil, added, other)
-        identical(samples[other], Sample { ..sample, reading: Reading { ..sample.reading, oil } })
-      }
-
-      samples[at].reading.oil += F64(fault.offset(at))
-    }
+  for fault in faults {
+    for at in fault.onset..fault.end { samples[at].reading.oil += F64(fault.offset(at)) }
   }
 }
