@@ -59,14 +59,22 @@ The oil follows a daily load cycle and the air temperature, by the top-oil model
 The detector watches the *residual*: the oil reading, less what the same model expects from the load and ambient readings. At each sample, `sum = max(0, sum + residual - drift)`. When the sum reaches the threshold, it raises an alarm and goes back to zero. The first alarm during a fault catches it, and an alarm while no fault is under way is false. The false alarm rate is for each 24 hours of time with no fault.
 
 ## What's proved and what's tested
-Proved, for any residuals, alarms and faults:
-- The sum is never below zero, and is zero after each alarm. An alarm is raised exactly when the sum reaches the threshold, with no rounding or overflow.
-- A residual that's no larger than the drift never raises an alarm. One that's as large as the drift plus the threshold always does.
-- A latency is the number of samples from the onset to the first alarm at or after it, and is never negative. A fault is missed exactly when no alarm comes while it lasts.
-- The false alarms that are found are exactly the alarms outside every fault, each once and in order. None of them counts as a detection.
-- Injecting faults leaves every sample outside them as it was.
+The proofs run from the options, once they've been read, to the numbers that the report is worded from. They're about runs that don't panic.
+
+Proved, for any settings and faults:
+- **The settings.** Both commands use the settings that were read. Every fault is kept, whole and in the order given, and the faults are refused exactly when one doesn't fit in the day.
+- **The faults.** A step adds its size, and a ramp or a spike its even share, to the nearest thousandth of a degree. None goes past its size or the other way. A trace is its fault-free day with those amounts added to the oil readings, in floating point. The load, the ambient and the expected oil stay exactly as they were, and so does every sample outside the faults.
+- **The detector.** The sum is never below zero, and is zero after each alarm. An alarm is raised exactly when the sum reaches the threshold, with no rounding or overflow. A residual that's no larger than the drift never raises an alarm. One that's as large as the drift plus the threshold always does, and so catches any fault that's under way.
+- **Latencies.** A latency is the number of samples from the onset to the first alarm at or after it, and is never negative. A fault is missed exactly when no alarm comes while it lasts.
+- **False alarms.** Those that are found are exactly the alarms outside every fault, each once and in order. None of them counts as a detection.
+- **The sweep.** Each result comes from its own threshold, the given drift and that trace's residuals. Unless you ask for `--summary` or the output fails, every trace's results are passed on to be worded, once and in order.
+- **The totals.** At each threshold, they take in each trace's result once, with or without `--summary`. Caught and missed add up to the number of traces. Those counts, the fastest and slowest latencies, their sum, the count of false alarms and the count of fault-free samples are exact.
 
 Only tested:
 - That the same seed and settings give identical traces. The compiler does check that synthesis reads no clock, file or outside randomness.
-- The thermal model, the noise, the residuals, and what each shape of fault adds.
-- Reading the options, passing a trace through the detector to the scoring, and printing the results and totals. The report is compared with two separate plain detectors that read the CSV.
+- The thermal model, the noise, and working out a sample's residual. The proofs take these as they are, so they wouldn't notice a mistake there.
+- Reading the options.
+- Wording and printing the results, and writing the CSV. The report's entries are compared with two separate plain detectors that read the CSV.
+- Laying out the totals, and the divisions that give the mean latency and the false alarm rate. The printed totals are compared with the report's own entries.
+
+Checked as it runs: that each residual can be held to a thousandth of a degree, and that no total overflows. The program panics if not. The limits on faults and noise are meant to rule that out, and the tests try the largest of them.
