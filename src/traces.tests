@@ -43,6 +43,17 @@ test "the expected oil follows the load and ambient readings, and not the oil's"
   }
 }
 
+fn residual_of(oil: F64, expected_oil: F64) -> Degrees {
+  Sample { reading: Reading { load: 0.5, ambient: 20.0, oil }, expected_oil }.residual()
+}
+
+test "a residual is rounded to the nearest thousandth, and a half to the even one" {
+  expect residual_of(50.0006, expected_oil: 48.0) == 2.001
+  expect residual_of(48.0, expected_oil: 50.0004) == -2
+  expect residual_of(50.0625, expected_oil: 50.0) == 0.062
+  expect residual_of(50.0, expected_oil: 50.1875) == -0.188
+}
+
 test "with no noise, the oil is just as expected" {
   expect synthesize(calm, 1).all(sample => sample.residual() == 0)
 }
