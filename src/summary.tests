@@ -1,10 +1,14 @@
 import ./faults { Request }
 import ./traces { Recipe }
 
-// Three traces of 24 samples.
-fn bench_with(requests: [Str]) -> Bench {
+// Each trace has 24 samples.
+fn bench_with(requests: [Str], trace_count: Int = 3) -> Bench {
   recipe = Recipe { seed: 1, interval: 3600, weather: 0, wander: 0, jitter: 0 }
-  Bench(recipe, 3, requests.map(request => Request.read(request) else panic("not a fault")))
+  Bench(
+    recipe,
+    trace_count,
+    requests.map(request => Request.read(request) else panic("not a fault")),
+  )
 }
 
 // The faults overlap, and leave half of each day free.
@@ -33,4 +37,48 @@ test "misses stay out of the latencies, and faults' time out of the false alarm 
 test "a fault that lasts all day leaves no false alarm rate" {
   expect text(bench_with(["step:1@0"]), [Tally(1, fault_count: 1)])
     .ends_with("        1      0                   -\n")
+}
+
+fn last_row(tables: Str) -> List<Text> {
+  line = tables.lines().last() else panic("a table has rows")
+  line.words().map(word => "{word}")
+}
+
+// The mean that's printed for `count` catches, whose latencies add up to `total`.
+fn printed_mean(total: Size, count: Int) -> Text {
+  var tally = Tally(1, fault_count: 1)
+  for trace in 0..count {
+    tally.add(Score { outcomes: [:caught((total + trace) / count)], false_alarms: [] })
+  }
+
+  last_row(latency_table([tally], 0))[4]
+}
+
+// The rate that's printed for `count` false alarms, on traces with `free_hours` before a fault.
+fn printed_rate(count: Size, trace_count: Int, free_hours: Int) -> Text {
+  fault = "step:1@{free_hours}"
+  bench = if free_hours < 24 {
+    bench_with([fault], trace_count)
+  } else {
+    bench_with([], trace_count)
+  }
+
+  var tally = Tally(1, bench.faults.size)
+  for trace in 0..trace_count {
+    outcomes = List.filled(bench.faults.size, Outcome.missed)
+    false_alarms = List.filled_by((count + trace) / trace_count, at => Size(at))
+    tally.add(Score { outcomes, false_alarms })
+  }
+
+  last_row(text(bench, [tally]))[2]
+}
+
+test "a mean that's exactly halfway is rounded up" {
+  expect printed_mean(total: 5, count: 20) == "0.3"
+  expect printed_mean(total: 3, count: 20) == "0.2"
+}
+
+test "a rate that's exactly halfway is rounded up" {
+  expect printed_rate(count: 1, trace_count: 80, free_hours: 24) == "0.013"
+  expect printed_rate(count: 259, trace_count: 80, free_hours: 24) == "3.238"
 }
