@@ -82,3 +82,29 @@ test "a rate that's exactly halfway is rounded up" {
   expect printed_rate(count: 1, trace_count: 80, free_hours: 24) == "0.013"
   expect printed_rate(count: 259, trace_count: 80, free_hours: 24) == "3.238"
 }
+
+// Whether `printed` has this many places, and is the nearest such number to `top / bottom`, or the
+// higher of two.
+fn is_rounded_ratio(printed: Str, places: Int, top: Int, bottom: Int) -> Bool {
+  (whole, some(fraction)) = printed.cut('.') else return false
+  units = "{whole}{fraction}".to_int() else return false
+  fraction.size == places and -bottom < 2 * (units * bottom - top * 10.pow(places)) <= bottom
+}
+
+test "every mean is the exact one, rounded once" {
+  for count in 1..=60 {
+    for total in 0..=120 {
+      expect is_rounded_ratio(printed_mean(total, count), places: 1, top: total, bottom: count)
+    }
+  }
+}
+
+test "every rate is the exact one, rounded once" {
+  free_hours = each(1, 7, 16, 22, 24)
+  for trace_count in [1, 3, 20, 80, 128, 400] {
+    for count in 0..=min(trace_count * free_hours, 300) {
+      printed = printed_rate(count, trace_count, free_hours)
+      expect is_rounded_ratio(printed, places: 3, top: 24 * count, bottom: trace_count * free_hours)
+    }
+  }
+}
