@@ -21,7 +21,7 @@
 - Faults and thresholds are reported in the order given, including any that repeat. If `--thresholds` is given twice, only the last list is used.
 - A fault that doesn't fit in the day is refused, and is never cut short.
 - Temperatures are given to at most three decimal places. A ramp's or a spike's offsets, and the residuals, are rounded to three, with a half going to the even digit, so a CSV row's residual can differ by 0.001 from its `oil` less its `expected_oil`.
-- A mean latency is printed to one place and a false alarm rate to three. One that's exactly halfway may be rounded either way.
+- A mean latency is printed to one place and a false alarm rate to three. One that's exactly halfway is rounded up.
 - A fault's size and each noise level are at most 1,000,000 °C, so that the readings can be held to three places.
 - Wander and jitter affect all three sensors. For each °C of them, the load sensor is off by 1% of the rated load.
 - The oil feels 15% more of the weather than the ambient sensor shows, which is how weather causes false alarms.

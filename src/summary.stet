@@ -5,6 +5,9 @@ import ./cusum { Threshold }
 import ./degrees { short_text }
 import ./scoring { Outcome, Score }
 
+type Mean = Decimal(1)  // in samples
+type Rate = Decimal(3)  // in false alarms a day
+
 // The latencies of one fault, on the traces where it was caught.
 data Latencies { count: Int, total: Int, fastest: Int, slowest: Int }
 
@@ -18,6 +21,10 @@ spec fn Latencies.sums_up(self, latencies: [Int]) -> Bool {
     and latencies.has(@fastest)
     and latencies.has(@slowest)
     and every latency in latencies { @fastest <= latency <= @slowest }
+}
+
+fn Latencies.mean(self) -> Mean {
+  Mean.from_ratio(@total, @count, :half_up) else panic("no latency is longer than a day")
 }
 
 // `outcomes` has all that were added. Only proofs see it, so it takes no memory.
@@ -61,8 +68,7 @@ fn FaultTally.add(edit self, outcome: Outcome) {
 
 fn FaultTally.cells(self) -> List<Text> {
   caught = @caught else return ["0", "{@missed}", "-", "-", "-"]
-  mean = (F64(caught.total) / F64(caught.count)).to_fixed(1)
-  ["{caught.count}", "{@missed}", "{caught.fastest}", mean, "{caught.slowest}"]
+  ["{caught.count}", "{@missed}", "{caught.fastest}", "{caught.mean()}", "{caught.slowest}"]
 }
 
 // The results so far at one threshold. `scores` has all that were added, for proofs.
@@ -122,9 +128,15 @@ fn fault_free_samples(bench: Bench) -> Int {
 }
 
 // No alarm is false while a fault is under way, so a rate over all of the time would look better
-// for every fault that was added. This counts only the rest.
-fn fault_free_days(bench: Bench) -> F64 {
-  F64(bench.trace_count) * F64(fault_free_samples(bench)) / F64(bench.recipe.sample_count())
+// for every fault that was added. This counts only the rest, and gives none if there's no such
+// time.
+fn false_alarm_rates(tallies: [Tally], bench: Bench) -> List<Rate?> {
+  free = bench.trace_count * fault_free_samples(bench)
+  tallies.map(tally => {
+    if free == 0 { return none }
+    Rate(tally.false_alarms).mul_div(bench.recipe.sample_count(), free, :half_up)
+      else panic("a sample raises at most one alarm")
+  })
 }
 
 fn table_text(header: List<Text>, rows: List<List<Text>>) -> Text {
@@ -139,10 +151,11 @@ fn latency_table(tallies: [Tally], index: Int) -> Text {
   }))
 }
 
-fn false_alarm_table(tallies: [Tally], days: F64) -> Text {
+fn false_alarm_table(tallies: [Tally], bench: Bench) -> Text {
+  rates = false_alarm_rates(tallies, bench)
   var rows = List<List<Text>>()
-  for tally in tallies {
-    rate = if days > 0.0 { (F64(tally.false_alarms) / days).to_fixed(3) } else { "-" }
+  for index, tally in tallies {
+    rate = if rates[index] is some(per_day) { "{per_day}" } else { "-" }
     rows.push([short_text(tally.threshold), "{tally.false_alarms}", rate])
   }
 
@@ -156,5 +169,5 @@ pub fn text(bench: Bench, tallies: [Tally]) -> Text {
     tables += "\nLatency of fault {index + 1}, in samples\n{latency_table(tallies, index)}"
   }
 
-  tables + "\nFalse alarms\n{false_alarm_table(tallies, fault_free_days(bench))}"
+  tables + "\nFalse alarms\n{false_alarm_table(tallies, bench)}"
 }
