@@ -68,13 +68,13 @@ Proved, for any settings and faults:
 - **Latencies.** A latency is the number of samples from the onset to the first alarm at or after it, and is never negative. A fault is missed exactly when no alarm comes while it lasts.
 - **False alarms.** Those that are found are exactly the alarms outside every fault, each once and in order. None of them counts as a detection.
 - **The sweep.** Each result comes from its own threshold, the given drift and that trace's residuals. Unless you ask for `--summary` or the output fails, every trace's results are passed on to be worded, once and in order.
-- **The totals.** At each threshold, they take in each trace's result once, with or without `--summary`. Caught and missed add up to the number of traces. Those counts, the fastest and slowest latencies, their sum, the count of false alarms and the count of fault-free samples are exact.
+- **The totals.** At each threshold, they take in each trace's result once, with or without `--summary`. Caught and missed add up to the number of traces. Those counts, the fastest and slowest latencies, their sum, the count of false alarms and the count of fault-free samples are exact. The mean latency and the false alarm rate are the exact ratios of those numbers, rounded once.
 
 Only tested:
 - That the same seed and settings give identical traces. The compiler does check that synthesis reads no clock, file or outside randomness.
 - The thermal model, the noise, and working out a sample's residual. The proofs take these as they are, so they wouldn't notice a mistake there.
 - Reading the options.
 - Wording and printing the results, and writing the CSV. The report's entries are compared with two separate plain detectors that read the CSV.
-- Laying out the totals, and the divisions that give the mean latency and the false alarm rate. The printed totals are compared with the report's own entries.
+- Laying out the totals, with each number in its own row and column. The printed totals are compared with the report's own entries.
 
 Checked as it runs: that each residual can be held to a thousandth of a degree, and that no total overflows. The program panics if not. The limits on faults and noise are meant to rule that out, and the tests try the largest of them.

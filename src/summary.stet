@@ -8,6 +8,11 @@ import ./scoring { Outcome, Score }
 type Mean = Decimal(1)  // in samples
 type Rate = Decimal(3)  // in false alarms a day
 
+// Whether `rounded` is the whole number that's nearest to `top / bottom`, with a half going up.
+spec fn is_nearest(rounded: Int, top: Int, bottom: Int) -> Bool {
+  -bottom < 2 * (rounded * bottom - top) <= bottom
+}
+
 // The latencies of one fault, on the traces where it was caught.
 data Latencies { count: Int, total: Int, fastest: Int, slowest: Int }
 
@@ -24,6 +29,9 @@ spec fn Latencies.sums_up(self, latencies: [Int]) -> Bool {
 }
 
 fn Latencies.mean(self) -> Mean {
+  require @count > 0 and @total >= 0
+  claim is_nearest(result.units, 10 * @total, @count)
+
   Mean.from_ratio(@total, @count, :half_up) else panic("no latency is longer than a day")
 }
 
@@ -131,6 +139,16 @@ fn fault_free_samples(bench: Bench) -> Int {
 // for every fault that was added. This counts only the rest, and gives none if there's no such
 // time.
 fn false_alarm_rates(tallies: [Tally], bench: Bench) -> List<Rate?> {
+  claim result.size == tallies.size
+  claim every index, tally in tallies {
+    free_samples = bench.trace_count * fault_free_samples(bench)
+    per_day = bench.recipe.sample_count()
+    match result[index] {
+      some(rate) => is_nearest(rate.units, 1000 * tally.false_alarms * per_day, free_samples)
+      none => free_samples == 0
+    }
+  }
+
   free = bench.trace_count * fault_free_samples(bench)
   tallies.map(tally => {
     if free == 0 { return none }
