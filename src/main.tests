@@ -51,6 +51,13 @@ test "a seed's later traces are those that it always has given" with scenarios {
   })
 }
 
+test "a reading that's just below zero is written with no sign" with scenarios {
+  with_tool(() => {
+    expect output_of("trace --seed 8363 --weather 40 --interval 3600").lines()[10]
+      == "1,9,32400,0.707,0.000,19.070,22.395,-3.325"
+  })
+}
+
 test "asking for more traces leaves the earlier ones as they were" with scenarios {
   with_tool(() => {
     three = output_of("trace --interval 3600 --traces 3")
