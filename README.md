@@ -62,7 +62,7 @@ The detector watches the *residual*: the oil reading, less what the same model e
 The proofs run from the options, once they've been read, to the numbers that the report is worded from. They're about runs that don't panic.
 
 Proved, for any settings and faults:
-- **The settings.** Both commands use the settings that were read. Every fault is kept, whole and in the order given, and the faults are refused exactly when one doesn't fit in the day.
+- **The settings.** Both commands use the settings that were read. Every fault is kept, whole and in the order given, and the faults are refused exactly when one doesn't fit in the day. Neither command exits with 0 unless it has run to its end.
 - **The faults.** A step adds its size, and a ramp or a spike its even share, to the nearest thousandth of a degree. None goes past its size or the other way. A trace is its fault-free day with those amounts added to the oil readings, in floating point. The load, the ambient and the expected oil stay exactly as they were, and so does every sample outside the faults.
 - **The detector.** The sum is never below zero, and is zero after each alarm. An alarm is raised exactly when the sum reaches the threshold, with no rounding or overflow. A residual that's no larger than the drift never raises an alarm. One that's as large as the drift plus the threshold always does, and so catches any fault that's under way.
 - **Latencies.** A latency is the number of samples from the onset to the first alarm at or after it, and is never negative. A fault is missed exactly when no alarm comes while it lasts.

@@ -85,6 +85,19 @@ fn main() -> u8 {
     }
   }
 
+  // Options that could be read are refused exactly when a fault doesn't fit.
+  claim every cli.read<Options>(_, _, _, _, _) returned options {
+    fits = every request in options.faults { request.fits(options.recipe().sample_count()) }
+    (result == 2) == not fits
+  }
+
+  // Success means that the command ran to its end.
+  claim if result == 0 {
+    after cli.read<Options>(_, _, _, _, _) returned _ {
+      report.write_report returned _ or export.write_csv returned _
+    }
+  }
+
   options = cli.read<Options>("faultbench") catch e { return cli.report(e) }
   bench = Bench(options.recipe(), options.traces, options.faults) catch e {
     return report_error(2, "--fault {e.request} runs past the day's last sample, {e.last_sample}")
