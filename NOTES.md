@@ -6,6 +6,11 @@
 - **Should it notice a fall in temperature?** The spec has one sum, so it only looks for a rise. A fault of zero or negative size is accepted, and is scored like any other.
 - **What is a second alarm during a fault?** Taken as neither a detection nor a false alarm.
 - **May faults overlap?** Taken as yes. Their effects add up, one alarm can catch several of them, and an alarm is false only if no fault at all is under way.
+- **Should the sum carry over from the day before?** Each trace starts it at zero, so a sum that takes hours to build raises fewer false alarms than it would in a detector that's never switched off. With `--weather 0 --wander 0 --drift 0 -t 32`, the rate is 0.06 a day, against about 0.12 by theory for one that runs on. At the default drift there's next to no difference. The alternative is to run the detector through the warm-up day too.
+- **Are three places enough for the false alarm rate?** Fewer than one alarm in 2,000 days is printed as 0.000, so `--traces 20000 -t 64` shows a count of 7 beside a rate of 0.000. The alternative is more places, or the days between false alarms.
+- **Should the oil be simulated more finely than it's sampled?** It takes one step for each sample, so against a step of one second it's out by up to 0.04 °C at the default interval, 2 °C at an hour and 10 °C at six. The expected oil takes the same steps, so the residuals don't carry that error. With finer steps for the oil alone, they would, and a day with no noise could raise alarms.
+- **Should a second `--thresholds` add to the first?** It replaces it with no warning, as every repeated option but `--fault` does. The alternatives are to join the lists, or to refuse a repeated option.
+- **Should a CSV row's `residual` be exactly its `oil` less its `expected_oil`?** Each is rounded by itself, so about a quarter of the rows differ by 0.001. A detector that subtracts the columns gets different alarms on about 2% of days, at a threshold of 1. The alternative is to round the readings first, which would change every seed's residuals.
 
 ## Rules that must always hold
 1. A fault's latency is the whole number of samples from its onset to the first alarm at or after it, and is never negative. If no alarm comes while the fault lasts, it's a miss.
@@ -17,8 +22,9 @@
 
 ## Other rules
 - A trace depends only on the seed, its number and the settings. Asking for more traces doesn't change the earlier ones, and every threshold sees the same readings.
-- The sum starts each trace at zero. A fault's onset doesn't reset it, so noise or an earlier fault can shorten a latency.
+- The sum starts each trace at zero. Neither a fault's onset nor its end resets it, so noise or an earlier fault can shorten a latency, and what a fault leaves in the sum can bring on a false alarm after it.
 - Faults and thresholds are reported in the order given, including any that repeat. If `--thresholds` is given twice, only the last list is used.
+- Noise alone can catch a fault, so a long one is often caught even if its size is zero.
 - A fault that doesn't fit in the day is refused, and is never cut short.
 - Temperatures are given to at most three decimal places. A ramp's or a spike's offsets, and the residuals, are rounded to three, with a half going to the even digit, so a CSV row's residual can differ by 0.001 from its `oil` less its `expected_oil`.
 - A mean latency is printed to one place and a false alarm rate to three. One that's exactly halfway is rounded up.

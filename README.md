@@ -77,4 +77,4 @@ Only tested:
 - Wording and printing the results, and writing the CSV. The report's entries are compared with two separate plain detectors that read the CSV.
 - Laying out the totals, with each number in its own row and column. The printed totals are compared with the report's own entries.
 
-Checked as it runs: that each residual can be held to a thousandth of a degree, and that no total overflows. The program panics if not. The limits on faults and noise are meant to rule that out, and the tests try the largest of them.
+Checked as it runs: that each residual can be held to a thousandth of a degree, and that no total overflows. The program panics if not. The limits on faults and noise are meant to rule out the first, and the tests try the largest of them. The second would take years of running.
