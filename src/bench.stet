@@ -38,6 +38,9 @@ pub fn Bench.new(recipe: Recipe, trace_count: TraceCount, requests: [Request]) -
   Bench { recipe, trace_count, faults: placed }
 }
 
+// The same days, with no faults.
+pub fn Bench.healthy(self) -> Bench { Bench { ..self, faults: [] } }
+
 // Traces are numbered from 1.
 pub fn Bench.trace(self, number: Int) -> List<Sample> uses nothing {
   claim traces.differs_by_faults(result, traces.synthesize(@recipe, number), @faults)

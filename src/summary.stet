@@ -13,8 +13,8 @@ spec fn is_nearest(rounded: Int, top: Int, bottom: Int) -> Bool {
   -bottom < 2 * (rounded * bottom - top) <= bottom
 }
 
-// The latencies of one fault, on the traces where it was caught.
-data Latencies { count: Int, total: Int, fastest: Int, slowest: Int }
+// The latencies of a fault, on the traces where it was caught.
+pub data Latencies { count: Int, total: Int, fastest: Int, slowest: Int }
 
 spec fn latencies_in(outcomes: [Outcome]) -> [Int] {
   outcomes.flat_map(outcome => if outcome is :caught(latency) { [Int(latency)] } else { [] })
@@ -35,11 +35,12 @@ fn Latencies.mean(self) -> Mean {
   Mean.from_ratio(@total, @count, :half_up) else panic("no latency is longer than a day")
 }
 
-// `outcomes` has all that were added. Only proofs see it, so it takes no memory.
-type FaultTally {
-  caught: Latencies? = none,
-  missed: Int = 0,
-  outcomes: ProofOnly<List<Outcome>> = proof_only([]),
+// The totals of one fault, or of several together. `outcomes` has all that were added. Only proofs
+// see it, so it takes no memory.
+pub type FaultTally {
+  pub readonly caught: Latencies? = none,
+  pub readonly missed: Int = 0,
+  pub readonly outcomes: ProofOnly<List<Outcome>> = proof_only([]),
 }
   claim @missed == @outcomes.count(outcome => outcome is :missed)
   claim match @caught {
@@ -56,7 +57,9 @@ type FaultTally {
       and caught.fastest * caught.count <= caught.total <= caught.slowest * caught.count
   }
 
-fn FaultTally.add(edit self, outcome: Outcome) {
+pub fn FaultTally.new() -> FaultTally { FaultTally {} }
+
+pub fn FaultTally.add(edit self, outcome: Outcome) {
   claim @outcomes == old @outcomes + [outcome]
 
   @outcomes = proof_only(@outcomes + [outcome])

@@ -1,0 +1,35 @@
+import ./faults { Request }
+import ./scoring { Outcome }
+import ./traces { Recipe }
+
+// At a drift of 1, the ramp is caught on its second sample and the step is missed.
+test "with no noise, each drift's trial is as worked out by hand" {
+  recipe = Recipe { seed: 1, interval: 3600, weather: 0, wander: 0, jitter: 0 }
+  requests = ["ramp:4@10+4", "step:0.8@20+2"].map(text => Request.read(text) else panic("mistyped"))
+  tried = run(Bench(recipe, 3, requests), Budget { count: 1, days: 2 }, [1, 4, 0.5, 1])
+  expect tried.map(trial => trial.tuning.drift) == [1, 4, 0.5, 1]
+  expect tried.all(trial => trial.tuning.threshold == 0.001)
+
+  expect tried.map(trial => trial.rank()) == [(3, 3, 0), (6, 0, 0), (0, 0, 0), (3, 3, 0)]
+}
+
+fn trial_with(outcomes: [Outcome], false_alarms: Int) -> Trial {
+  var tally = FaultTally()
+  for outcome in outcomes { tally.add(outcome) }
+  Trial { tuning: Tuning { drift: 0, threshold: 1 }, false_alarms, faults: tally }
+}
+
+test "fewer misses beat a lower mean and fewer false alarms" {
+  expect find_best([trial_with([:caught(0), :missed], 0), trial_with([:caught(9), :caught(9)], 5)])
+    == 1
+}
+
+test "a lower mean beats fewer false alarms, even if both means are printed as 1.0" {
+  ones = List.filled(99, Outcome.caught(1))
+  expect find_best([trial_with(ones + [:caught(2)], 0), trial_with(ones + [:caught(1)], 5)]) == 1
+}
+
+test "with equal means or none, fewer false alarms win, and then the earlier trial" {
+  outcome = each(Outcome.missed, Outcome.caught(4))
+  expect find_best([3, 2, 2, 4].map(false_alarms => trial_with([outcome], false_alarms))) == 1
+}
