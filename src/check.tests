@@ -1,0 +1,45 @@
+import ./faults { Request }
+import ./sweep { Sweep, Thresholds }
+import ./traces { Recipe }
+
+// The median and the 90% of these days, where none is a miss.
+fn percentiles(latencies: [Size?]) -> [Outcome; 2] {
+  outcomes =
+    latencies.map(day => if day is some(latency) { Outcome.caught(latency) } else { :missed })
+  fault = FaultCheck { outcomes }
+  [fault.percentile(50), fault.percentile(90)]
+}
+
+test "one day is its own median and 90%" {
+  expect percentiles([7]) == [:caught(7), :caught(7)]
+  expect percentiles([none]) == [:missed, :missed]
+}
+
+test "a place that's whole is kept, and any other is rounded up" {
+  expect percentiles([10, 9, 8, 7, 6, 5, 4, 3, 2, 1]) == [:caught(5), :caught(9)]
+  expect percentiles([11, 10, 9, 8, 7, 6, 5, 4, 3, 2, 1]) == [:caught(6), :caught(10)]
+}
+
+test "misses take the last places" {
+  expect percentiles([none, 3, none, 0]) == [:caught(3), :missed]
+  expect percentiles([none, 3, none]) == [:missed, :missed]
+  expect percentiles([none, 2, 2, 2, 2, 2, 2, 2, 2, 4]) == [:caught(2), :caught(4)]
+}
+
+test "the check has the outcomes that a sweep has on the days that follow the bench's" (seed: u64) {
+  recipe = Recipe { seed, interval: 3600, weather: 4, wander: 0.5, jitter: 1 }
+  requests = ["step:1@3+4", "ramp:2@5+9"].map(text => Request.read(text) else panic("mistyped"))
+  bench = Bench(recipe, 2, requests)
+  sweep = Sweep { drift: 0.5, thresholds: Thresholds { values: [1.5] } }
+  faulty = [3, 4, 5].map(number => sweep.score_trace(bench, number)[0])
+  healthy = [3, 4, 5].map(number => sweep.score_trace(Bench(recipe, 2, []), number)[0])
+
+  check = run(bench, Tuning { drift: 0.5, threshold: 1.5 }, day_count: 3)
+  expect check.false_alarms == healthy.sum(score => score.false_alarms.size)
+  for index, fault in bench.faults {
+    expect check.faults[index] == FaultCheck {
+      outcomes: faulty.map(score => score.outcomes[index]),
+      by_chance: healthy.count(score => score.false_alarms.any(at => fault.is_under_way(at))),
+    }
+  }
+}
