@@ -3,13 +3,16 @@ import cli
 import io
 import system
 import ./bench { Bench, TraceCount }
+import ./budget { Budget }
 import ./cusum { Drift }
 import ./degrees { NoiseLevel }
 import ./export
 import ./faults { Request }
+import ./plan { Drifts, Plan }
 import ./report
 import ./sweep { Sweep, Thresholds }
 import ./traces { Interval, Recipe }
+import ./tune
 
 // Tries a CUSUM detector on synthetic days of transformer oil temperature.
 data Options {
@@ -27,6 +30,7 @@ data Options {
 type Command =
   | sweep(SweepOptions)  // report each fault's latency and every false alarm, at each threshold
   | trace                // print the traces as CSV
+  | tune(TuneOptions)    // choose the drift and threshold for a false alarm budget, and check them
 
 data SweepOptions {
   drift: Drift = 0.5,  // how much of each residual the detector ignores
@@ -38,6 +42,16 @@ data SweepOptions {
 SweepOptions is cli.Cli {
   drift as "--drift DEGREES", thresholds as "-t --thresholds LIST"
 }
+
+data TuneOptions {
+  // false alarms to allow, as in 1/30. A threshold fitted to a few often goes over on fresh days
+  budget: Budget,
+  // the drifts to try. The sum restarts each midnight, which flatters very low ones
+  drifts: Drifts = Drifts { values: [0.25, 0.5, 0.75, 1, 1.5, 2] },
+  check: TraceCount?,  // how many fresh days to check on (as many as --traces by default)
+}
+
+TuneOptions is cli.Cli { budget as "--budget COUNT/DAYS", drifts as "--drifts LIST" }
 
 Options is cli.Cli {
   faults as "-f --fault FAULT",
@@ -53,6 +67,10 @@ fn Options.recipe(self) -> Recipe {
 }
 
 fn SweepOptions.sweep(self) -> Sweep { Sweep { drift: @drift, thresholds: @thresholds } }
+
+fn TuneOptions.plan(self, bench: Bench) -> Plan {
+  Plan { budget: @budget, drifts: @drifts, check_days: @check else bench.trace_count }
+}
 
 fn report_error(exit_code: u8, message: Str) -> u8 {
   io.report(exit_code, "faultbench: {system.unquoted_line(message)}")
@@ -103,9 +121,14 @@ fn main() -> u8 {
     return report_error(2, "--fault {e.request} runs past the day's last sample, {e.last_sample}")
   }
 
+  if options.command is :tune(asked) and asked.plan(bench).refusal(bench) is some(refusal) {
+    return report_error(2, refusal.message)
+  }
+
   io.with_stdout(write => match options.command {
     :sweep(asked) => report.write_report(bench, asked.sweep(), asked.summary, write)
     :trace => export.write_csv(bench, write)
+    :tune(asked) => tune.write_report(bench, asked.plan(bench), write)
   }) catch e {
     return report_error(101, "the output is incomplete: {e.text()}")
   }

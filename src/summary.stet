@@ -28,7 +28,7 @@ spec fn Latencies.sums_up(self, latencies: [Int]) -> Bool {
     and every latency in latencies { @fastest <= latency <= @slowest }
 }
 
-fn Latencies.mean(self) -> Mean {
+pub fn Latencies.mean(self) -> Mean {
   require @count > 0 and @total >= 0
   claim is_nearest(result.units, 10 * @total, @count)
 
@@ -160,7 +160,7 @@ fn false_alarm_rates(tallies: [Tally], bench: Bench) -> List<Rate?> {
   })
 }
 
-fn table_text(header: List<Text>, rows: List<List<Text>>) -> Text {
+pub fn table_text(header: List<Text>, rows: List<List<Text>>) -> Text {
   var lines: List<List<Text>> = [header]
   unicode.format_table(lines + rows, List.filled(header.size, unicode.Align.right))
 }

@@ -1,0 +1,65 @@
+// Chooses a drift and a threshold for a false alarm budget, checks them, and words the results.
+import ./bench { Bench }
+import ./check { Check }
+import ./cusum { Tuning }
+import ./degrees { short_text }
+import ./plan { Plan }
+import ./report
+import ./scoring { Outcome }
+import ./summary { table_text }
+import ./trials { Trial }
+
+fn trial_cells(trial: Trial) -> List<Text> {
+  mean = if trial.faults.caught is some(caught) { "{caught.mean()}" } else { "-" }
+  [
+    short_text(trial.tuning.drift),
+    short_text(trial.tuning.threshold),
+    "{trial.false_alarms}",
+    "{trial.faults.missed}",
+    mean,
+  ]
+}
+
+fn tuning_text(bench: Bench, tried: [Trial], best: Tuning) -> Text {
+  rows = tried.map(trial_cells)
+  var text = "\nTuning on traces 1 to {bench.trace_count}\n"
+  text += table_text(["drift", "threshold", "false alarms", "missed", "mean"], rows)
+  text + "\nBest: drift {short_text(best.drift)}, threshold {short_text(best.threshold)}\n"
+}
+
+fn latency_text(outcome: Outcome) -> Text {
+  match outcome {
+    :caught(latency) => "{latency}"
+    :missed => "missed"
+  }
+}
+
+fn check_text(bench: Bench, plan: Plan, checked: Check) -> Text {
+  var rows = List<List<Text>>()
+  for index, fault in checked.faults {
+    rows.push([
+      "{index + 1}",
+      "{fault.outcomes.size - fault.missed()}",
+      "{fault.missed()}",
+      "{fault.by_chance}",
+      latency_text(fault.percentile(50)),
+      latency_text(fault.percentile(90)),
+    ])
+  }
+
+  allowed = plan.budget.allowed(plan.check_days)
+  verdict = if checked.false_alarms <= allowed { "within" } else { "over" }
+  var text = "\nCheck on traces {bench.trace_count + 1} to {bench.trace_count + plan.check_days}\n"
+  text += table_text(["fault", "caught", "missed", "by chance", "median", "90%"], rows)
+  text + "False alarms: {checked.false_alarms} ({allowed} allowed), {verdict} budget\n"
+}
+
+pub fn write_report<E>(bench: Bench, plan: Plan, write: fn([u8]) fails E) {
+  write(report.settings_text(bench, "false alarm budget {plan.budget}"))
+
+  tried = trials.run(bench, plan.budget, plan.drifts.values)
+  best = tried[trials.find_best(tried)].tuning
+  write(tuning_text(bench, tried, best))
+
+  write(check_text(bench, plan, check.run(bench, best, plan.check_days)))
+}
