@@ -557,3 +557,99 @@ test "tune refuses a bad budget or list, no fault, and too few days" with scenar
     expect_refusal("tune --budget 1/1 --check 0 {fault}", "--check: has to be 1 or more")
   })
 }
+
+// The entry that `sweep` prints for each day, at one drift and threshold.
+fn sweep_entries(settings: Str, drift: Str, threshold: Str) -> List<Text> {
+  parts = output_of("sweep {settings} --drift {drift} -t {threshold}").split_text("\n\n").list()
+  parts.filter(part => part.starts_with("Trace ")).map(part => "{part}")
+}
+
+// The numbers that follow `label` on any line of the entries.
+fn numbers_after(label: Str, entries: [Text]) -> List<Int> {
+  entries
+    .flat_map(entry => entry.lines())
+    .flat_map(line => (line.cut_text(label).1 else "").words().filter_map(word => word.to_int()))
+}
+
+// A fault's row of the check, by the ticket's words, from `sweep`'s entries for the check days.
+fn model_check_row(number: Int, fault: SmallFault, healthy: [Text], faulty: [Text]) -> Text {
+  (first, last) = fault.span()
+  caught = numbers_after("fault {number} caught", faulty).sorted()
+  missed = faulty.size - caught.size
+  by_chance = healthy.count(entry => numbers_after(", at", [entry]).any(at => first <= at <= last))
+  in_order = caught.map(latency => "{latency}") + List.filled_by(missed, _ => "missed")
+  median = in_order[(faulty.size + 1) / 2 - 1]
+  ninety = in_order[(faulty.size * 9 + 9) / 10 - 1]
+  "{number} {caught.size} {missed} {by_chance} {median} {ninety}"
+}
+
+type Few = Int where 0 <= it <= 7
+
+test "every line of tune's report agrees with sweep's entries for the same days" (
+  seed: u64,
+  first_fault: SmallFault,
+  second_fault: SmallFault?,
+  count: Few,
+  extra_traces: Few,
+  extra_check_days: Few,
+) with scenarios {
+  var injected: List<SmallFault> = [first_fault]
+  if second_fault is some(fault) { injected.push(fault) }
+  (traces, check_days) = (3 + extra_traces, 3 + extra_check_days)
+  healthy_days = noisy_settings(seed, traces + check_days, [])
+  faulty_days = noisy_settings(seed, traces + check_days, injected)
+
+  with_tool(() => {
+    asked = "--budget {count}/3 --drifts 1,0,2.5 --check {check_days}"
+    printed = output_of("tune {noisy_settings(seed, traces, injected)} {asked}")
+    lines = printed_totals(printed)
+    var expected: List<Text> = [
+      "Tuning on traces 1 to {traces}",
+      "drift threshold false alarms missed mean",
+    ]
+
+    var ranked = List<((Int, F64, Int, Int), Text, Text)>()
+    for row, drift in ["1", "0", "2.5"] {
+      // The threshold is the only figure that's taken from tune. It's then tried, with the next
+      // below.
+      threshold = lines[2 + row].words().get(1) else panic("a row has a threshold")
+      false_alarms =
+        numbers_after(", at", sweep_entries(healthy_days, drift, threshold)[..traces]).size
+      expect false_alarms <= count * traces / 3
+      lower = (degrees.Degrees.read(threshold) else panic("not a threshold")) - 0.001
+      if lower > 0 {
+        entries = sweep_entries(healthy_days, drift, "{lower}")
+        expect numbers_after(", at", entries[..traces]).size > count * traces / 3
+      }
+
+      caught = numbers_after("caught", sweep_entries(faulty_days, drift, threshold)[..traces])
+      missed = traces * injected.size - caught.size
+      mean = ratio_text(caught.sum(), caught.size, places: 1)
+      expected.push("{drift} {threshold} {false_alarms} {missed} {mean}")
+      exact_mean = if caught.is_empty() { 0.0 } else { F64(caught.sum()) / F64(caught.size) }
+      ranked.push(((missed, exact_mean, false_alarms, row), drift, threshold))
+    }
+
+    (_, drift, threshold) = ranked.sorted_by(row => row.0)[0]
+    expected.push("Best: drift {drift}, threshold {threshold}")
+    expected.push("Check on traces {traces + 1} to {traces + check_days}")
+    expected.push("fault caught missed by chance median 90%")
+    healthy = sweep_entries(healthy_days, drift, threshold)
+    faulty = sweep_entries(faulty_days, drift, threshold)
+    for index, fault in injected {
+      expected.push(model_check_row(index + 1, fault, healthy[traces..], faulty[traces..]))
+    }
+
+    (raised, allowed) = (numbers_after(", at", healthy[traces..]).size, count * check_days / 3)
+    verdict = if raised > allowed { "over budget" } else { "within budget" }
+    expect lines == expected + ["False alarms: {raised} ({allowed} allowed), {verdict}"]
+  })
+}
+
+test "the number of check days changes nothing before the check" (seed: u64) with scenarios {
+  with_tool(() => {
+    command = "tune --budget 1/2 --seed {seed} --traces 4 --interval 3600 -f ramp:2@5+6"
+    expect output_of("{command} --check 2").cut_text("Check on").0
+      == output_of("{command} --check 9").cut_text("Check on").0
+  })
+}

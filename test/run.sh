@@ -56,11 +56,31 @@ sed -n '/^Latency/,$p' report | awk '/^ *[0-9]/ { $1 = $1; print }' | diff expec
 test "$(grep -c '^Trace ' report)" -eq 10
 test "$(grep -c '^  fault ' report)" -eq 30
 
+# Tuning on 1,000 days takes seconds. The best threshold keeps sweep's false alarms on those days to
+# the 33 that are allowed, and the next one below it doesn't.
+started=$(date +%s)
+"$PROGRAM" tune --budget 1/30 --traces 1000 --fault step:1@600+120 > report
+test $(($(date +%s) - started)) -lt 60
+grep -qx 'Check on traces 1001 to 2000' report
+drift=$(sed -n 's/^Best: drift \(.*\),.*/\1/p' report)
+thresholds=$(awk '/^Best:/ { printf "%.3f,%.3f", $5, $5 - 0.001 }' report)
+"$PROGRAM" sweep --traces 1000 --summary --drift "$drift" --thresholds "$thresholds" > totals
+tail -n 2 totals | awk '{ count[NR] = $2 } END { exit !(count[1] <= 33 && count[2] > 33) }'
+
+# Tuning on the longest traces, with the largest noise and faults and the most extreme drifts.
+for budget in 0/1 9223372036854775807/1; do
+  "$PROGRAM" tune --interval 1 --traces 2 --weather 1000000 --wander 1000000 --jitter 1000000 \
+    --fault step:1000000@86399 --fault spike:-1000000@0+50000 --fault ramp:1000000@10+50000 \
+    --drifts 0,9223372036854775.807 --budget "$budget" > report
+  grep -q '^9223372036854775.807  *0.001  *0  *6  *-$' report
+done
+grep -q '(18446744073709551614 allowed), within budget$' report
+
 # Output that can't be written is never passed off as complete.
 if [ -w /dev/full ]; then
-  for command in sweep trace; do
+  for command in sweep trace 'tune --budget 1/1 --fault step:1@0'; do
     status=0
-    "$PROGRAM" "$command" > /dev/full 2> message || status=$?
+    "$PROGRAM" $command > /dev/full 2> message || status=$?
     test "$status" -eq 101
     grep -q 'the output is incomplete' message
   done
