@@ -24,5 +24,9 @@ pub Budget is FromText {
 
 // The most false alarms that a run of this many days may have. An i128 has room for any budget.
 pub fn Budget.allowed(self, run_days: DayCount) -> i128 {
+  claim never panics
+  claim result >= 0
+  claim result * @days <= @count * run_days < (result + 1) * @days
+
   i128(@count) * i128(run_days) / i128(@days)
 }

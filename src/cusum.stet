@@ -35,10 +35,32 @@ spec fn reaches_threshold(residuals: [Degrees], tuning: Tuning, at: Int) -> Bool
       >= tuning.threshold.units
 }
 
+// How many of the samples before `at` raise an alarm.
+pub spec fn alarms_before(residuals: [Degrees], tuning: Tuning, at: Int) -> Int {
+  if at <= 0 { return 0 }
+  alarms_before(residuals, tuning, at - 1) + Int(reaches_threshold(residuals, tuning, at - 1))
+}
+
+// Raising the threshold never adds to the count of alarms, though it moves them.
+pub proof fn higher_is_quieter(residuals: [Degrees], low: Tuning, high: Tuning, at: Int) {
+  require low.drift == high.drift and low.threshold <= high.threshold
+  require 0 <= at <= residuals.size
+  claim alarms_before(residuals, high, at) <= alarms_before(residuals, low, at)
+
+  // Whenever the counts are level, the lower threshold's sum is at least as large, so it can't fall
+  // behind.
+  claim if alarms_before(residuals, high, at) == alarms_before(residuals, low, at) {
+    sum_before(residuals, high, at) <= sum_before(residuals, low, at)
+  }
+
+  if at > 0 { higher_is_quieter(residuals, low, high, at - 1) }
+}
+
 // Runs a new detector over the residuals, and says of each one whether it raised an alarm.
 pub fn alarms(residuals: [Degrees], tuning: Tuning) -> List<Bool> {
   claim result.size == residuals.size
   claim every at in 0..residuals.size { result[at] == reaches_threshold(residuals, tuning, at) }
+  claim result.count(is_alarm => is_alarm) == alarms_before(residuals, tuning, residuals.size)
 
   // Whatever came before, a harmless sample never raises an alarm, and a glaring one always does.
   claim every at, residual in residuals {
@@ -52,6 +74,7 @@ pub fn alarms(residuals: [Degrees], tuning: Tuning) -> List<Bool> {
   var detector = Detector { tuning }, raised = List<Bool>()
   for at, residual in residuals {
     invariant detector.sum.units == sum_before(residuals, tuning, at)
+    invariant raised.count(is_alarm => is_alarm) == alarms_before(residuals, tuning, at)
 
     raised.push(detector.observe(residual))
   }
