@@ -86,8 +86,13 @@ spec fn Options.asks_for(self, bench: Bench) -> Bool {
     }
 }
 
+spec fn Options.is_too_little_to_tune(self) -> Bool {
+  @command is :tune(asked)
+    and (@faults.size == 0 or min(@traces, asked.check else @traces) < asked.budget.days)
+}
+
 fn main() -> u8 {
-  // Both commands run just the experiment that the options ask for.
+  // Each command runs just the experiment that the options ask for.
   claim before export.write_csv(bench, _) {
     any cli.read<Options>(_, _, _, _, _) returned options {
       options.asks_for(bench) and options.command is :trace
@@ -103,16 +108,27 @@ fn main() -> u8 {
     }
   }
 
-  // Options that could be read are refused exactly when a fault doesn't fit.
+  claim before tune.write_report(bench, plan, _) {
+    any cli.read<Options>(_, _, _, _, _) returned options {
+      options.asks_for(bench)
+        and options.command is :tune(asked)
+        and (plan.budget, plan.drifts) == (asked.budget, asked.drifts)
+        and plan.check_days == (asked.check else options.traces)
+        and not options.is_too_little_to_tune()
+    }
+  }
+
+  // Options that could be read are refused exactly when a fault doesn't fit, or when `tune` has no
+  // fault or too few days.
   claim every cli.read<Options>(_, _, _, _, _) returned options {
     fits = every request in options.faults { request.fits(options.recipe().sample_count()) }
-    (result == 2) == not fits
+    (result == 2) == (not fits or options.is_too_little_to_tune())
   }
 
   // Success means that the command ran to its end.
   claim if result == 0 {
     after cli.read<Options>(_, _, _, _, _) returned _ {
-      report.write_report returned _ or export.write_csv returned _
+      report.write_report returned _ or export.write_csv returned _ or tune.write_report returned _
     }
   }
 
