@@ -39,7 +39,11 @@ pub fn Bench.new(recipe: Recipe, trace_count: TraceCount, requests: [Request]) -
 }
 
 // The same days, with no faults.
-pub fn Bench.healthy(self) -> Bench { Bench { ..self, faults: [] } }
+pub fn Bench.healthy(self) -> Bench {
+  claim result.recipe == @recipe and result.trace_count == @trace_count and result.faults.size == 0
+
+  Bench { ..self, faults: [] }
+}
 
 // Traces are numbered from 1.
 pub fn Bench.trace(self, number: Int) -> List<Sample> uses nothing {

@@ -57,7 +57,11 @@ pub type FaultTally {
       and caught.fastest * caught.count <= caught.total <= caught.slowest * caught.count
   }
 
-pub fn FaultTally.new() -> FaultTally { FaultTally {} }
+pub fn FaultTally.new() -> FaultTally {
+  claim result.outcomes.size == 0
+
+  FaultTally {}
+}
 
 pub fn FaultTally.add(edit self, outcome: Outcome) {
   claim @outcomes == old @outcomes + [outcome]

@@ -4,43 +4,132 @@ import ./bench { Bench }
 import ./budget { Budget }
 import ./cusum { Drift, Tuning }
 import ./degrees { Degrees }
-import ./scoring
+import ./scoring { Score }
 import ./search
 import ./summary { FaultTally }
+import ./traces
 
 // How one setting did. `false_alarms` is from the healthy days, and `faults` has the outcomes of
-// all the faults together, from the days that have them.
-pub data Trial { tuning: Tuning, false_alarms: Int, faults: FaultTally }
+// all the faults together, from the days that have them. `scores` has those days' scores, for
+// proofs.
+pub type Trial {
+  pub readonly tuning: Tuning,
+  pub readonly false_alarms: Int,
+  pub readonly faults: FaultTally = FaultTally(),
+  pub readonly scores: ProofOnly<List<Score>> = proof_only([]),
+}
+  claim @faults.outcomes == @scores.flat_map(score => score.outcomes)
+
+fn Trial.add(edit self, score: Score) {
+  claim @scores == old @scores + [score]
+  claim @faults.outcomes.size == (old @faults).outcomes.size + score.outcomes.size
+  claim @tuning == old @tuning and @false_alarms == old @false_alarms
+
+  @scores = proof_only(@scores + [score])
+  for index, outcome in score.outcomes {
+    invariant @faults.outcomes == (old @faults).outcomes + score.outcomes[..index]
+
+    @faults.add(outcome)
+  }
+}
 
 // The search goes over these many times, and a day takes far longer to synthesize than to scan.
 fn healthy_days(bench: Bench) -> List<List<Degrees>> {
+  claim result.size == bench.trace_count
+  claim every index, residuals in result { residuals == bench.healthy().residuals(index + 1) }
+
   List.filled_by(bench.trace_count, index => bench.healthy().residuals(index + 1))
+}
+
+// Whether the trial has the lowest threshold for the allowance, and that threshold's false alarms.
+spec fn Trial.is_fitted(self, drift: Drift, days: [List<Degrees>], allowed: Int) -> Bool {
+  @tuning.drift == drift
+    and search.is_lowest(@tuning, days, allowed)
+    and @false_alarms == search.alarms_on(days, @tuning)
 }
 
 // Returns a trial for each drift, which has seen no fault yet.
 fn fit_thresholds(bench: Bench, budget: Budget, drifts: [Drift]) -> List<Trial> {
+  claim result.size == drifts.size
+  claim every index, trial in result {
+    trial.is_fitted(drifts[index], healthy_days(bench), budget.allowed(bench.trace_count))
+      and trial.scores.size == 0
+  }
+
   days = healthy_days(bench)
   allowed = budget.allowed(bench.trace_count)
   drifts.map(drift => {
     tuning = Tuning { drift, threshold: search.lowest_threshold(days, drift, allowed) }
-    Trial { tuning, false_alarms: search.count_alarms(days, tuning), faults: FaultTally() }
+    Trial { tuning, false_alarms: search.count_alarms(days, tuning) }
   })
 }
 
-fn Trial.add_day(edit self, bench: Bench, residuals: [Degrees]) {
-  score = scoring.score(bench.faults, cusum.alarms(residuals, @tuning))
-  for outcome in score.outcomes { @faults.add(outcome) }
+// Whether the trial has had its score on each of the first `count` traces, and no other.
+spec fn Trial.has_scored(self, bench: Bench, count: Int) -> Bool {
+  @scores.size == count
+    and @faults.outcomes.size == count * bench.faults.size
+    and every earlier, score in @scores {
+      bench.residuals(earlier + 1) returns _
+        and cusum.alarms(bench.residuals(earlier + 1), @tuning) returns _
+        and score.is_right_for(bench.faults, cusum.alarms(bench.residuals(earlier + 1), @tuning))
+    }
 }
 
 // Returns a trial for each drift, in order.
 pub fn run(bench: Bench, budget: Budget, drifts: [Drift]) -> List<Trial> uses nothing {
+  claim result.size == drifts.size
+  claim every index, trial in result {
+    trial.is_fitted(drifts[index], healthy_days(bench), budget.allowed(bench.trace_count))
+  }
+
+  claim every trial in result { trial.has_scored(bench, bench.trace_count) }
+
+  // No other day has a say.
+  claim before traces.synthesize(_, number) { 1 <= number <= bench.trace_count }
+
   var tried = fit_thresholds(bench, budget, drifts)
+  spec fitted = tried
   for number in 1..=bench.trace_count {
+    invariant tried.size == fitted.size
+    invariant every index, trial in tried {
+      trial.tuning == fitted[index].tuning
+        and trial.false_alarms == fitted[index].false_alarms
+        and trial.has_scored(bench, number - 1)
+    }
+
     residuals = bench.residuals(number)
-    for edit trial in tried { trial.add_day(bench, residuals) }
+    for index in 0..tried.size {
+      invariant tried.size == fitted.size
+      invariant every other, trial in tried {
+        trial.tuning == fitted[other].tuning
+          and trial.false_alarms == fitted[other].false_alarms
+          and trial.has_scored(bench, if other < index { number } else { number - 1 })
+      }
+
+      tried[index].add(scoring.score(bench.faults, cusum.alarms(residuals, tried[index].tuning)))
+    }
   }
 
   tried
+}
+
+// Fewer misses win, then the lower unrounded mean, and then fewer false alarms.
+spec fn Trial.beats(self, other: Trial) -> Bool {
+  if @faults.missed != other.faults.missed { return @faults.missed < other.faults.missed }
+  if @faults.caught is some(ours) and other.faults.caught is some(theirs) {
+    if ours.total * theirs.count != theirs.total * ours.count {
+      return ours.total * theirs.count < theirs.total * ours.count
+    }
+  }
+
+  @false_alarms < other.false_alarms
+}
+
+// Whether no trial beats this one, and it beats all that come before it.
+pub spec fn is_best(best: Int, tried: [Trial]) -> Bool {
+  0 <= best < tried.size and every index, other in tried {
+    if index < best { tried[best].beats(other) } else { not other.beats(tried[best]) }
+  }
 }
 
 // Trials with as many misses have as many catches, so their total latencies are in the same order
@@ -52,6 +141,11 @@ fn Trial.rank(self) -> (Int, Int, Int) {
 // Returns the position of the best trial, or of the first if several tie.
 pub fn find_best(tried: [Trial]) -> Size {
   require tried.size > 0
+  proved require every trial in tried {
+    trial.faults.outcomes.size == tried[0].faults.outcomes.size
+  }
+
+  claim is_best(result, tried)
 
   tried.find_min_by(trial => trial.rank()) else panic("there's at least one trial")
 }

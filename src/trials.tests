@@ -14,9 +14,9 @@ test "with no noise, each drift's trial is as worked out by hand" {
 }
 
 fn trial_with(outcomes: [Outcome], false_alarms: Int) -> Trial {
-  var tally = FaultTally()
-  for outcome in outcomes { tally.add(outcome) }
-  Trial { tuning: Tuning { drift: 0, threshold: 1 }, false_alarms, faults: tally }
+  var trial = Trial { tuning: Tuning { drift: 0, threshold: 1 }, false_alarms }
+  trial.add(Score { outcomes, false_alarms: [] })
+  trial
 }
 
 test "fewer misses beat a lower mean and fewer false alarms" {
