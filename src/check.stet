@@ -1,7 +1,8 @@
 // Runs one setting on the check days, which are the traces that follow the bench's own.
 import ./bench { Bench, TraceCount }
 import ./cusum { Tuning }
-import ./scoring { Outcome }
+import ./scoring { Outcome, Score }
+import ./traces
 
 // One fault's outcome on each day that had the faults. `by_chance` counts the healthy days on which
 // an alarm came during its samples anyway.
@@ -9,38 +10,136 @@ pub data FaultCheck { outcomes: List<Outcome> = [], by_chance: Int = 0 }
 
 pub fn FaultCheck.missed(self) -> Int { @outcomes.count(outcome => outcome is :missed) }
 
+spec fn FaultCheck.caught_within(self, limit: Int) -> Int {
+  @outcomes.count(outcome => outcome is :caught(latency) and latency <= limit)
+}
+
+fn FaultCheck.latencies(self) -> List<Size> {
+  claim result.size == @outcomes.size - @missed()
+  claim every limit: Int {
+    result.count(other => other <= limit) == @caught_within(limit)
+  }
+
+  @outcomes.filter_map(outcome => if outcome is :caught(latency) { latency } else { none })
+}
+
+// In a sorted list, an item's position is between the count of lower items and that of no higher.
+proof fn counts_around(in_order: [Size], at: Int) {
+  require 0 <= at < in_order.size
+  require every i in 0..in_order.size {
+    every j in i..in_order.size { in_order[i] <= in_order[j] }
+  }
+
+  claim in_order.count(other => other <= in_order[at] - 1) <= at
+  claim in_order.count(other => other <= in_order[at]) > at
+
+  prove in_order[at..].count(other => other <= in_order[at] - 1) == 0
+  prove in_order[..at + 1].count(other => other <= in_order[at]) == at + 1
+
+  count_join(in_order[..at], in_order[at..], other => other <= in_order[at] - 1)
+  count_join(in_order[..at + 1], in_order[at + 1..], other => other <= in_order[at])
+}
+
 pub type Percent = Int where 1 <= it <= 100
 
 // Puts the days in order of latency, with misses last, and takes the one that's `percent` of the
 // way along. Its place is rounded up, and counted from 1.
 pub fn FaultCheck.percentile(self, percent: Percent) -> Outcome {
   require @outcomes.size > 0
+  claim match result {
+    :caught(latency) => {
+      100 * @caught_within(latency - 1) < percent * @outcomes.size <= 100 * @caught_within(latency)
+    }
+    :missed => 100 * (@outcomes.size - @missed()) < percent * @outcomes.size
+  }
 
   place = (@outcomes.size * percent).ceil_div(100)
-  latencies = @outcomes.filter_map(outcome => {
-    if outcome is :caught(latency) { latency } else { none }
-  })
+  in_order = @latencies().sorted()
+  if place > in_order.size { return :missed }
 
-  if place <= latencies.size { :caught(latencies.sorted()[place - 1]) } else { :missed }
+  latency = in_order[place - 1]
+  proof counts_around(in_order, place - 1)
+  prove @caught_within(latency) == in_order.count(other => other <= latency)
+  prove @caught_within(latency - 1) == in_order.count(other => other <= latency - 1)
+  :caught(latency)
 }
 
-// `faults` is in the order of the bench's faults, and `false_alarms` is from the healthy days.
-pub data Check { faults: List<FaultCheck>, false_alarms: Int = 0 }
+// One check day. `false_alarms` counts the alarms of its healthy run, and `chance` scores those
+// same alarms as if the faults had been there.
+data Day { false_alarms: Int, chance: Score, faulty: Score }
 
-fn Check.add_day(edit self, bench: Bench, tuning: Tuning, number: Int) {
-  healthy_alarms = cusum.alarms(bench.healthy().residuals(number), tuning)
-  @false_alarms += healthy_alarms.count(is_alarm => is_alarm)
+fn run_day(bench: Bench, tuning: Tuning, number: Int) -> Day {
+  claim result.faulty.is_right_for(bench.faults, cusum.alarms(bench.residuals(number), tuning))
+  claim {
+    healthy = cusum.alarms(bench.healthy().residuals(number), tuning)
+    result.chance.is_right_for(bench.faults, healthy)
+      and result.false_alarms == healthy.count(is_alarm => is_alarm)
+  }
 
-  chance = scoring.score(bench.faults, healthy_alarms)
-  faulty = scoring.score(bench.faults, cusum.alarms(bench.residuals(number), tuning))
-  for index, edit fault in @faults {
-    fault.outcomes.push(faulty.outcomes[index])
-    if chance.outcomes[index] is :caught(_) { fault.by_chance += 1 }
+  healthy = cusum.alarms(bench.healthy().residuals(number), tuning)
+  Day {
+    false_alarms: healthy.count(is_alarm => is_alarm),
+    chance: scoring.score(bench.faults, healthy),
+    faulty: scoring.score(bench.faults, cusum.alarms(bench.residuals(number), tuning)),
+  }
+}
+
+// Whether this is the total of the fault at `index`, over these days.
+spec fn FaultCheck.sums_up(self, index: Int, days: [Day]) -> Bool {
+  @outcomes.size == days.size
+    and (every at, day in days { day.faulty.outcomes.get(index) == @outcomes[at] })
+    and @by_chance == days.count(day => day.chance.outcomes.get(index) is some(:caught(_)))
+}
+
+// `faults` is in the order of the bench's faults. `days` has all that were added, for proofs.
+pub type Check {
+  pub readonly faults: List<FaultCheck>,
+  pub readonly false_alarms: Int = 0,
+  days: ProofOnly<List<Day>> = proof_only([]),
+}
+  claim @false_alarms == @days.sum(day => day.false_alarms)
+  claim every index, fault in @faults { fault.sums_up(index, @days) }
+
+fn Check.add(edit self, day: Day) {
+  require day.faulty.outcomes.size == @faults.size and day.chance.outcomes.size == @faults.size
+  claim @days == old @days + [day]
+  claim @faults.size == (old @faults).size
+
+  @days = proof_only(@days + [day])
+  @false_alarms += day.false_alarms
+  for index, outcome in day.faulty.outcomes {
+    invariant @faults.size == (old @faults).size
+    invariant every other, fault in @faults {
+      if other < index { fault.sums_up(other, @days) } else { fault == (old @faults)[other] }
+    }
+
+    @faults[index].outcomes.push(outcome)
+    if day.chance.outcomes[index] is :caught(_) { @faults[index].by_chance += 1 }
+  }
+}
+
+// Whether the check has had each of the `count` days that follow the bench's own, and no other.
+spec fn Check.has_run(self, bench: Bench, tuning: Tuning, count: Int) -> Bool {
+  @faults.size == bench.faults.size and @days.size == count and every earlier, day in @days {
+    number = bench.trace_count + earlier + 1
+    number <= Int.max_value()
+      and run_day(bench, tuning, number) returns _
+      and day == run_day(bench, tuning, number)
   }
 }
 
 pub fn run(bench: Bench, tuning: Tuning, day_count: TraceCount) -> Check uses nothing {
+  claim result.has_run(bench, tuning, day_count)
+
+  // No check day is a tuning day.
+  claim before traces.synthesize(_, number) { number > bench.trace_count }
+
   var check = Check { faults: List.filled(bench.faults.size, FaultCheck {}) }
-  for day in 0..day_count { check.add_day(bench, tuning, bench.trace_count + day + 1) }
+  for day in 0..day_count {
+    invariant check.has_run(bench, tuning, day)
+
+    check.add(run_day(bench, tuning, bench.trace_count + day + 1))
+  }
+
   check
 }
