@@ -55,6 +55,22 @@ fn check_text(bench: Bench, plan: Plan, checked: Check) -> Text {
 }
 
 pub fn write_report<E>(bench: Bench, plan: Plan, write: fn([u8]) fails E) {
+  // The rows and the choice depend on the bench, the budget and the drifts, and not on the check.
+  claim before tuning_text(tuned, listed, chosen) {
+    tuned == bench
+      and listed == trials.run(bench, plan.budget, plan.drifts.values)
+      and chosen == listed[trials.find_best(listed)].tuning
+  }
+
+  // The setting that's checked is the one that was named as the best.
+  claim before check_text(tuned, asked, checked) {
+    tuned == bench and asked == plan and any tuning_text(_, _, chosen) returned _ {
+      checked == check.run(bench, chosen, plan.check_days)
+    }
+  }
+
+  claim if succeeds { tuning_text.calls.size == 1 and check_text.calls.size == 1 }
+
   write(report.settings_text(bench, "false alarm budget {plan.budget}"))
 
   tried = trials.run(bench, plan.budget, plan.drifts.values)
