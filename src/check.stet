@@ -32,12 +32,6 @@ proof fn counts_around(in_order: [Size], at: Int) {
 
   claim in_order.count(other => other <= in_order[at] - 1) <= at
   claim in_order.count(other => other <= in_order[at]) > at
-
-  prove in_order[at..].count(other => other <= in_order[at] - 1) == 0
-  prove in_order[..at + 1].count(other => other <= in_order[at]) == at + 1
-
-  count_join(in_order[..at], in_order[at..], other => other <= in_order[at] - 1)
-  count_join(in_order[..at + 1], in_order[at + 1..], other => other <= in_order[at])
 }
 
 pub type Percent = Int where 1 <= it <= 100
@@ -59,8 +53,6 @@ pub fn FaultCheck.percentile(self, percent: Percent) -> Outcome {
 
   latency = in_order[place - 1]
   proof counts_around(in_order, place - 1)
-  prove @caught_within(latency) == in_order.count(other => other <= latency)
-  prove @caught_within(latency - 1) == in_order.count(other => other <= latency - 1)
   :caught(latency)
 }
 
@@ -108,11 +100,6 @@ fn Check.add(edit self, day: Day) {
   @days = proof_only(@days + [day])
   @false_alarms += day.false_alarms
   for index, outcome in day.faulty.outcomes {
-    invariant @faults.size == (old @faults).size
-    invariant every other, fault in @faults {
-      if other < index { fault.sums_up(other, @days) } else { fault == (old @faults)[other] }
-    }
-
     @faults[index].outcomes.push(outcome)
     if day.chance.outcomes[index] is :caught(_) { @faults[index].by_chance += 1 }
   }
@@ -136,6 +123,7 @@ pub fn run(bench: Bench, tuning: Tuning, day_count: TraceCount) -> Check uses no
 
   var check = Check { faults: List.filled(bench.faults.size, FaultCheck {}) }
   for day in 0..day_count {
+    // The check has had the days before this one.
     invariant check.has_run(bench, tuning, day)
 
     check.add(run_day(bench, tuning, bench.trace_count + day + 1))

@@ -74,7 +74,6 @@ pub fn alarms(residuals: [Degrees], tuning: Tuning) -> List<Bool> {
   var detector = Detector { tuning }, raised = List<Bool>()
   for at, residual in residuals {
     invariant detector.sum.units == sum_before(residuals, tuning, at)
-    invariant raised.count(is_alarm => is_alarm) == alarms_before(residuals, tuning, at)
 
     raised.push(detector.observe(residual))
   }

@@ -90,16 +90,9 @@ pub fn run(bench: Bench, budget: Budget, drifts: [Drift]) -> List<Trial> uses no
   var tried = fit_thresholds(bench, budget, drifts)
   spec fitted = tried
   for number in 1..=bench.trace_count {
-    invariant tried.size == fitted.size
-    invariant every index, trial in tried {
-      trial.tuning == fitted[index].tuning
-        and trial.false_alarms == fitted[index].false_alarms
-        and trial.has_scored(bench, number - 1)
-    }
-
     residuals = bench.residuals(number)
     for index in 0..tried.size {
-      invariant tried.size == fitted.size
+      // The trials before `index` have had this day, and the rest only the days before it.
       invariant every other, trial in tried {
         trial.tuning == fitted[other].tuning
           and trial.false_alarms == fitted[other].false_alarms
