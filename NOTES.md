@@ -31,4 +31,4 @@
 - The oil feels 15% more of the weather than the ambient sensor shows, which is how weather causes false alarms.
 - A budget's COUNT and DAYS are plain digits, and each is below 2^63. The heading gives them unreduced, so `2/60` isn't shown as `1/30`.
 - If several of `tune`'s options are wrong, the refusal names just one of them.
-- The exit code is 0 whatever was caught or missed, and whether or not the check kept to the budget. It's 2 for a bad option, 141 if the reader of a pipe went away, and 101 if the output couldn't be written for another reason.
+- The exit code is 0 whatever was caught or missed, and whether or not the check kept to the budget. It's 2 for a bad option, 141 if the reader of a pipe went away, 101 if the output couldn't be written for another reason, and 102 if memory ran out.

@@ -1,6 +1,6 @@
 # faultbench
 
-Shows how fast a CUSUM detector notices a fault in a transformer's oil temperature, and how often it raises a false alarm. It synthesizes day-long traces, injects your faults into each one, and runs the detector at a sweep of thresholds.
+Shows how fast a CUSUM detector notices a fault in a transformer's oil temperature, and how often it raises a false alarm. It synthesizes day-long traces, injects your faults into each one, and runs the detector at a sweep of thresholds. It can also choose the drift and threshold for a false alarm budget.
 
 Build it with `stet release -o out/faultbench`.
 
@@ -53,6 +53,47 @@ A fault is `SHAPE:SIZE@ONSET+LENGTH`, with its size in °C and the rest in sampl
 
 `out/faultbench sweep --help` lists the other options, such as the levels of weather, wander and jitter.
 
+## Choosing a drift and a threshold
+Tell `tune` how many false alarms your operators will bear, and which faults matter. `--budget 1/30` is one false alarm in 30 days, so 100 days are allowed 3, rounded down.
+
+```
+$ out/faultbench tune --budget 1/30 --traces 100 --fault step:1@600+120
+Seed 1: 100 traces of 1,440 samples, 60 s apart
+Weather 4 °C, wander 0.5 °C, jitter 0.3 °C, false alarm budget 1/30
+Fault 1: step of 1 °C, samples 600 to 719
+
+Tuning on traces 1 to 100
+drift  threshold  false alarms  missed   mean
+ 0.25    124.461             3      81  100.5
+  0.5      26.43             3       2   54.1
+ 0.75       3.59             3       2   22.1
+    1      0.664             3       5   16.3
+  1.5      0.127             3      24   28.4
+    2      0.001             0      73   47.1
+
+Best: drift 0.75, threshold 3.59
+
+Check on traces 101 to 200
+fault  caught  missed  by chance  median     90%
+    1      88      12          0      12  missed
+False alarms: 3 (3 allowed), within budget
+```
+
+It takes the options that `sweep` and `trace` share, and needs at least one fault. Each day is run twice. False alarms are counted on its healthy run, and catches, misses and latencies on its run with all the faults.
+
+**Tuning** uses traces 1 to `--traces`. Each of the `--drifts` gets the lowest threshold, to 0.001, that keeps to the budget on those days. Its misses and mean latency are for all the faults together. The best row has the fewest misses. Ties go to the lower unrounded mean, then to fewer false alarms, then to the earlier row.
+
+**The check** runs that setting on the next `--check` days, by default as many again. `--traces` and `--check` both have to be at least the budget's number of days.
+- `by chance` counts the healthy days on which an alarm came during the fault's samples anyway. If it's close to `caught`, the catches say little.
+- `median` and `90%` are the latencies within which half and 90% of the days had a catch, or `missed` if too few did.
+- The last line ends `within budget` or `over budget`. Either way the choice stands, and the exit code is 0.
+
+Before you rely on the choice:
+- **The sum restarts each midnight, which flatters very low drifts.** Their sums build for hours, so a detector that's never switched off would raise more false alarms than are shown.
+- **A threshold fitted to a few false alarms will often go over budget on fresh days.** It's the lowest that fits the tuning days, and has no margin. Tune on more days for a closer fit, or ask for a tighter budget than you need.
+
+Tuning on 1,000 days and checking on 1,000 more takes about 6 seconds. The tuning days are held in memory, at 8 bytes a sample, which is 12 MB for 1,000 days at the default interval. If memory runs out, the exit code is 102.
+
 ## How it works
 The oil follows a daily load cycle and the air temperature, by the top-oil model of IEC 60076-7. The weather drifts smoothly, and the load, ambient and oil sensors each wander and jitter. A fault is added to the oil readings.
 
@@ -62,13 +103,16 @@ The detector watches the *residual*: the oil reading, less what the same model e
 The proofs run from the options, once they've been read, to the numbers that the report is worded from. They're about runs that don't panic.
 
 Proved, for any settings and faults:
-- **The settings.** Both commands use the settings that were read. Every fault is kept, whole and in the order given, and the faults are refused exactly when one doesn't fit in the day. Neither command exits with 0 unless it has run to its end.
+- **The settings.** Each command uses the settings that were read. Every fault is kept, whole and in the order given, and the settings are refused exactly when a fault doesn't fit in the day, or `tune` has no fault or too few days. No command exits with 0 unless it has run to its end.
 - **The faults.** A step adds its size, and a ramp or a spike its even share, to the nearest thousandth of a degree. None goes past its size or the other way. A trace is its fault-free day with those amounts added to the oil readings, in floating point. The load, the ambient and the expected oil stay exactly as they were, and so does every sample outside the faults.
 - **The detector.** The sum is never below zero, and is zero after each alarm. An alarm is raised exactly when the sum reaches the threshold, with no rounding or overflow. A residual that's no larger than the drift never raises an alarm. One that's as large as the drift plus the threshold always does, and so catches any fault that's under way.
 - **Latencies.** A latency is the number of samples from the onset to the first alarm at or after it, and is never negative. A fault is missed exactly when no alarm comes while it lasts.
 - **False alarms.** Those that are found are exactly the alarms outside every fault, each once and in order. None of them counts as a detection.
 - **The sweep.** Each result comes from its own threshold, the given drift and that trace's residuals. Unless you ask for `--summary` or the output fails, every trace's results are passed on to be worded, once and in order.
 - **The totals.** At each threshold, they take in each trace's result once, with or without `--summary`. Caught and missed add up to the number of traces. Those counts, the fastest and slowest latencies, their sum, the count of false alarms and the count of fault-free samples are exact. The mean latency and the false alarm rate are the exact ratios of those numbers, rounded once.
+- **Tuning.** There's a row for each drift, in order. Its threshold keeps to the budget on the healthy tuning days, and no lower one does. Its false alarms, misses and mean latency are exact, and take in each tuning day once. The best row is the one that the rule above picks.
+- **The check.** It runs the chosen setting once on each of the days that follow the tuning days, with the faults and without. Tuning looks at no check day, and the check at no tuning day. Each day's outcome, the false alarms, `by chance` and the number allowed are exact, and a percentile is the outcome at its place.
+- **`tune` agrees with `sweep`.** Both are proved to get each day's alarms and latencies from that day's residuals, by the rules above.
 
 Only tested:
 - That the same seed and settings give identical traces. The compiler does check that synthesis reads no clock, file or outside randomness.
@@ -76,5 +120,7 @@ Only tested:
 - Reading the options.
 - Wording and printing the results, and writing the CSV. The report's entries are compared with two separate plain detectors that read the CSV.
 - Laying out the totals, with each number in its own row and column. The printed totals are compared with the report's own entries.
+- Turning `tune`'s results into its report. That includes counting the check's `caught` and `missed`, asking for the 50% and 90% places, and saying within or over budget. Every line below the heading is compared with one that's worked out from `sweep`'s entries.
+- That a refusal names the right option, and that the search for a threshold comes to an end.
 
-Checked as it runs: that each residual can be held to a thousandth of a degree, and that no total overflows. The program panics if not. The limits on faults and noise are meant to rule out the first, and the tests try the largest of them. The second would take years of running.
+Checked as it runs: that each residual can be held to a thousandth of a degree, and that no total or threshold overflows. The program panics if not. The limits on faults and noise are meant to keep residuals and thresholds in range, and the tests try the largest of them. A total would take years of running to overflow.
