@@ -1,7 +1,7 @@
 # Notes
 
 ## Open questions about the spec
-- **Should the budget in `tune`'s heading have commas?** Only the heading may have them, but no case has a budget of 1,000 or more. It's printed as `--budget` takes it, as in `1/1000`. The heading's seed and interval have none either.
+- **Is it right to refuse a `--check-seed` whose days are tuning days?** The ticket asks for traces 1 to `--check` of any seed, but with the run's own seed those are tuning days, which rule 8 forbids. The ticket doesn't name that rule, so it's kept, and the run is refused. `--seed` is 1 by default, so `--check-seed 1` needs another `--seed`.
 
 ## Rules that must always hold
 1. A fault's latency is the whole number of samples from its onset to the first alarm at or after it, and is never negative. If no alarm comes while the fault lasts, it's a miss.
@@ -12,7 +12,7 @@
 6. `sweep`'s report leaves out no fault and no false alarm, on any trace or at any threshold.
 7. Each of `tune`'s rows has a threshold that keeps to the budget on the tuning days, and no lower threshold does.
 8. The check days are never tuning days, and have no say in the choice.
-9. At the same drift and threshold, `tune` finds the same alarms and latencies on each day as `sweep` does, with the faults or without them.
+9. At the same drift and threshold, `tune` finds the same alarms and latencies on each day as `sweep` does, with the faults or without them. For a check on a named seed, that's `sweep` with that seed.
 
 ## Other rules
 - A trace depends only on the seed, its number and the settings. Asking for more traces doesn't change the earlier ones, and every threshold sees the same readings.
@@ -29,6 +29,7 @@
 - The oil and the expected oil both take one step for each sample. So the oil is out by up to 2 °C at hourly samples and 10 °C at six-hourly, but the residuals don't carry that error.
 - Wander and jitter affect all three sensors. For each °C of them, the load sensor is off by 1% of the rated load.
 - The oil feels 15% more of the weather than the ambient sensor shows, which is how weather causes false alarms.
-- A budget's COUNT and DAYS are plain digits, and each is below 2^63. The heading gives them unreduced, so `2/60` isn't shown as `1/30`.
+- A budget's COUNT and DAYS are plain digits, and each is below 2^63. The heading gives them unreduced and with no commas, so `2/60` isn't shown as `1/30`, nor `1/1000` as `1/1,000`.
+- A few seeds that are far apart have the same days under other numbers: trace 1 of seed 8709371129873690709 is trace 2 of seed 1. Such a `--check-seed` is refused too, but only if one of its check days is a tuning day. Days are told apart by their random numbers, so turning the noise off makes no difference to what's refused.
 - If several of `tune`'s options are wrong, the refusal names just one of them.
 - The exit code is 0 whatever was caught or missed, and whether or not the check kept to the budget. It's 2 for a bad option, 141 if the reader of a pipe went away, 101 if the output couldn't be written for another reason, and 102 if memory ran out.
