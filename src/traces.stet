@@ -92,11 +92,28 @@ fn Sensors.measure(edit self, actual: Reading, hour: F64, recipe: Recipe) -> Rea
   actual + error_per_degree * (wander * F64(recipe.wander) + jitter * F64(recipe.jitter))
 }
 
+// Where all of a trace's random numbers come from.
+fn generator(seed: u64, number: Int) -> random.Rng { random.stream(seed, number) }
+
+// Traces that have the same origin are the same day.
+pub fn origin(seed: u64, number: Int) -> (u64, u64, u64, u64) { generator(seed, number).stand_in() }
+
+// Whether any of the first `count` traces of `seed` is among the first `other_count` of `other`.
+// Comparing the seeds isn't enough, since a few have each other's days under other numbers.
+pub fn share_a_day(seed: u64, count: Int, other: u64, other_count: Int) -> Bool {
+  origins = Set.of(List.filled_by(count, index => origin(seed, index + 1)))
+  for number in 1..=other_count {
+    if origins.has(origin(other, number)) { return true }
+  }
+
+  false
+}
+
 // Returns a day with no faults, from midnight. Each `number` has its own weather and errors.
 pub fn synthesize(recipe: Recipe, number: Int) -> List<Sample> uses nothing {
   claim result.size == recipe.sample_count()
 
-  var rng = random.stream(recipe.seed, number)
+  var rng = generator(recipe.seed, number)
   weather_curve = Curve(edit rng, hours: 12.0)
   var sensors = Sensors(rng), samples = List<Sample>()
   var oil = thermal.settled_oil(daily_load(0.0), daily_ambient(0.0)), expected_oil = oil

@@ -23,10 +23,32 @@ test "the same seed and settings give identical traces" (seed: u64, number: u16)
   expect synthesize(recipe, number) == synthesize(recipe, number)
 }
 
-test "no two seeds or trace numbers share a day" {
+test "neighboring seeds and trace numbers give different days" {
   expect synthesize(noisy, 1) != synthesize(noisy, 2)
   expect synthesize(noisy, 1) != synthesize(Recipe { ..noisy, seed: 2 }, 1)
   expect synthesize(noisy, 2) != synthesize(Recipe { ..noisy, seed: 2 }, 1)
+}
+
+// Its first trace is the fourth of seed 1.
+const three_days_on: u64 = 7681369315911520509
+
+type FewDays = Int where 1 <= it <= 6
+
+test "two runs share a day exactly when they have a trace in common" (
+  count: FewDays,
+  other_count: FewDays,
+) {
+  (seed, other) = (each(u64(1), 2, three_days_on), each(u64(1), 2, three_days_on))
+  recipe = Recipe { ..noisy, interval: 21600 }
+  ours = List.filled_by(count, index => synthesize(Recipe { ..recipe, seed }, index + 1))
+  theirs =
+    List.filled_by(other_count, index => synthesize(Recipe { ..recipe, seed: other }, index + 1))
+  expect share_a_day(seed, count, other, other_count) == ours.any(day => theirs.has(day))
+}
+
+test "different seeds share a day once one's traces reach the other's" {
+  expect not share_a_day(1, 3, three_days_on, 100) and not share_a_day(three_days_on, 100, 1, 3)
+  expect share_a_day(1, 4, three_days_on, 1) and share_a_day(three_days_on, 1, 1, 4)
 }
 
 test "every bit of the seed counts" {
