@@ -45,6 +45,13 @@ pub fn Bench.healthy(self) -> Bench {
   Bench { ..self, faults: [] }
 }
 
+// The same settings and faults, on another seed's days.
+pub fn Bench.with_seed(self, seed: u64) -> Bench {
+  claim result.recipe == Recipe { ..@recipe, seed } and result.faults == @faults
+
+  Bench { ..self, recipe: Recipe { ..@recipe, seed } }
+}
+
 // Traces are numbered from 1.
 pub fn Bench.trace(self, number: Int) -> List<Sample> uses nothing {
   claim traces.differs_by_faults(result, traces.synthesize(@recipe, number), @faults)

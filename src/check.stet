@@ -1,4 +1,5 @@
-// Runs one setting on the check days, which are the traces that follow the bench's own.
+// Runs one setting on the check days, which are the traces that follow the bench's own, or the
+// first traces of a named seed.
 import ./bench { Bench, TraceCount }
 import ./cusum { Tuning }
 import ./scoring { Outcome, Score }
@@ -105,28 +106,33 @@ fn Check.add(edit self, day: Day) {
   }
 }
 
-// Whether the check has had each of the `count` days that follow the bench's own, and no other.
-spec fn Check.has_run(self, bench: Bench, tuning: Tuning, count: Int) -> Bool {
+// Whether the check has had each of the `count` traces after the first `skipped`, and no other.
+spec fn Check.has_run(self, bench: Bench, tuning: Tuning, skipped: Int, count: Int) -> Bool {
   @faults.size == bench.faults.size and @days.size == count and every earlier, day in @days {
-    number = bench.trace_count + earlier + 1
+    number = skipped + earlier + 1
     number <= Int.max_value()
       and run_day(bench, tuning, number) returns _
       and day == run_day(bench, tuning, number)
   }
 }
 
-pub fn run(bench: Bench, tuning: Tuning, day_count: TraceCount) -> Check uses nothing {
-  claim result.has_run(bench, tuning, day_count)
+pub fn run(bench: Bench, tuning: Tuning, day_count: TraceCount, seed: u64?) -> Check uses nothing {
+  claim match seed {
+    some(named) => result.has_run(bench.with_seed(named), tuning, skipped: 0, count: day_count)
+    none => result.has_run(bench, tuning, skipped: bench.trace_count, count: day_count)
+  }
 
   // No check day is a tuning day.
   claim before traces.synthesize(_, number) { number > bench.trace_count }
 
+  source = bench.with_seed(seed else bench.recipe.seed)
+  skipped = if seed is none { bench.trace_count } else { 0 }
   var check = Check { faults: List.filled(bench.faults.size, FaultCheck {}) }
   for day in 0..day_count {
     // The check has had the days before this one.
-    invariant check.has_run(bench, tuning, day)
+    invariant check.has_run(source, tuning, skipped, day)
 
-    check.add(run_day(bench, tuning, bench.trace_count + day + 1))
+    check.add(run_day(source, tuning, skipped + day + 1))
   }
 
   check

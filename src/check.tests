@@ -26,15 +26,20 @@ test "misses take the last places" {
   expect percentiles([none, 2, 2, 2, 2, 2, 2, 2, 2, 4]) == [:caught(2), :caught(4)]
 }
 
-test "the check has the outcomes that a sweep has on the days that follow the bench's" (seed: u64) {
+test "the check has a sweep's outcomes, on the days that follow the bench's or on a named seed's" (
+  seed: u64,
+) {
   recipe = Recipe { seed, interval: 3600, weather: 4, wander: 0.5, jitter: 1 }
   requests = ["step:1@3+4", "ramp:2@5+9"].map(text => Request.read(text) else panic("mistyped"))
   bench = Bench(recipe, 2, requests)
   sweep = Sweep { drift: 0.5, thresholds: Thresholds { values: [1.5] } }
-  faulty = [3, 4, 5].map(number => sweep.score_trace(bench, number)[0])
-  healthy = [3, 4, 5].map(number => sweep.score_trace(Bench(recipe, 2, []), number)[0])
+  named: u64? = each(none, seed +% 1)
+  numbers = if named is none { [3, 4, 5] } else { [1, 2, 3] }
+  swept = Recipe { ..recipe, seed: named else seed }
+  faulty = numbers.map(number => sweep.score_trace(Bench(swept, 2, requests), number)[0])
+  healthy = numbers.map(number => sweep.score_trace(Bench(swept, 2, []), number)[0])
 
-  check = run(bench, Tuning { drift: 0.5, threshold: 1.5 }, day_count: 3)
+  check = run(bench, Tuning { drift: 0.5, threshold: 1.5 }, day_count: 3, seed: named)
   expect check.false_alarms == healthy.sum(score => score.false_alarms.size)
   for index, fault in bench.faults {
     expect check.faults[index] == FaultCheck {

@@ -65,7 +65,7 @@ pub fn write_report<E>(bench: Bench, plan: Plan, write: fn([u8]) fails E) {
   // The setting that's checked is the one that was named as the best.
   claim before check_text(tuned, asked, checked) {
     tuned == bench and asked == plan and any tuning_text(_, _, chosen) returned _ {
-      checked == check.run(bench, chosen, plan.check_days)
+      checked == check.run(bench, chosen, plan.check_days, none)
     }
   }
 
@@ -77,5 +77,5 @@ pub fn write_report<E>(bench: Bench, plan: Plan, write: fn([u8]) fails E) {
   best = tried[trials.find_best(tried)].tuning
   write(tuning_text(bench, tried, best))
 
-  write(check_text(bench, plan, check.run(bench, best, plan.check_days)))
+  write(check_text(bench, plan, check.run(bench, best, plan.check_days, none)))
 }
