@@ -49,6 +49,8 @@ data TuneOptions {
   // the drifts to try. The sum restarts each midnight, which flatters very low ones
   drifts: Drifts = Drifts { values: [0.25, 0.5, 0.75, 1, 1.5, 2] },
   check: TraceCount?,  // how many fresh days to check on (as many as --traces by default)
+  // check on this seed's first traces, and not those after the tuning days. It can't be --seed
+  check_seed: u64?,
 }
 
 TuneOptions is cli.Cli { budget as "--budget COUNT/DAYS", drifts as "--drifts LIST" }
@@ -69,7 +71,8 @@ fn Options.recipe(self) -> Recipe {
 fn SweepOptions.sweep(self) -> Sweep { Sweep { drift: @drift, thresholds: @thresholds } }
 
 fn TuneOptions.plan(self, bench: Bench) -> Plan {
-  Plan { budget: @budget, drifts: @drifts, check_days: @check else bench.trace_count }
+  check_days = @check else bench.trace_count
+  Plan { budget: @budget, drifts: @drifts, check_days, check_seed: @check_seed }
 }
 
 fn report_error(exit_code: u8, message: Str) -> u8 {

@@ -3,6 +3,7 @@ import ./bench { Bench, TraceCount }
 import ./budget { Budget }
 import ./cusum { Drift }
 import ./degrees { Degrees }
+import ./traces
 
 pub data Drifts { values: List<Drift> } where values.size > 0
 
@@ -20,18 +21,24 @@ pub Drifts is FromText {
   }
 }
 
-pub data Plan { budget: Budget, drifts: Drifts, check_days: TraceCount }
+pub data Plan { budget: Budget, drifts: Drifts, check_days: TraceCount, check_seed: u64? }
 
 pub table Refusal    | message: Str {
   no_fault           | "--fault is needed, to choose among the drifts"
   too_few_traces     | "--traces has to be at least the budget's DAYS, to show that it's kept"
   too_few_check_days | "--check has to be at least the budget's DAYS, to show that it's kept"
+  reused_days        | "--check-seed would check on days that --seed tunes on, so change one of them"
 }
 
 pub fn Plan.refusal(self, bench: Bench) -> Refusal? {
   if bench.faults.is_empty() { return :no_fault }
   if bench.trace_count < @budget.days { return :too_few_traces }
   if @check_days < @budget.days { return :too_few_check_days }
+  if @check_seed is some(seed)
+      and traces.share_a_day(bench.recipe.seed, bench.trace_count, seed, @check_days) {
+    return :reused_days
+  }
+
   none
 }
 

@@ -34,6 +34,13 @@ fn latency_text(outcome: Outcome) -> Text {
   }
 }
 
+fn check_days_text(bench: Bench, plan: Plan) -> Text {
+  match plan.check_seed {
+    some(seed) => "1 to {plan.check_days} of seed {seed}"
+    none => "{bench.trace_count + 1} to {bench.trace_count + plan.check_days}"
+  }
+}
+
 fn check_text(bench: Bench, plan: Plan, checked: Check) -> Text {
   var rows = List<List<Text>>()
   for index, fault in checked.faults {
@@ -49,7 +56,7 @@ fn check_text(bench: Bench, plan: Plan, checked: Check) -> Text {
 
   allowed = plan.budget.allowed(plan.check_days)
   verdict = if checked.false_alarms <= allowed { "within" } else { "over" }
-  var text = "\nCheck on traces {bench.trace_count + 1} to {bench.trace_count + plan.check_days}\n"
+  var text = "\nCheck on traces {check_days_text(bench, plan)}\n"
   text += table_text(["fault", "caught", "missed", "by chance", "median", "90%"], rows)
   text + "False alarms: {checked.false_alarms} ({allowed} allowed), {verdict} budget\n"
 }
@@ -65,7 +72,7 @@ pub fn write_report<E>(bench: Bench, plan: Plan, write: fn([u8]) fails E) {
   // The setting that's checked is the one that was named as the best.
   claim before check_text(tuned, asked, checked) {
     tuned == bench and asked == plan and any tuning_text(_, _, chosen) returned _ {
-      checked == check.run(bench, chosen, plan.check_days, none)
+      checked == check.run(bench, chosen, plan.check_days, plan.check_seed)
     }
   }
 
@@ -77,5 +84,5 @@ pub fn write_report<E>(bench: Bench, plan: Plan, write: fn([u8]) fails E) {
   best = tried[trials.find_best(tried)].tuning
   write(tuning_text(bench, tried, best))
 
-  write(check_text(bench, plan, check.run(bench, best, plan.check_days, none)))
+  write(check_text(bench, plan, check.run(bench, best, plan.check_days, plan.check_seed)))
 }
