@@ -763,15 +763,24 @@ test "every line of tune's report agrees with sweep's entries for the same days"
   count: Few,
   extra_traces: Few,
   extra_check_days: Few,
+  other_seed: u64,
 ) with scenarios {
   var injected: List<SmallFault> = [first_fault]
   if second_fault is some(fault) { injected.push(fault) }
   (traces, check_days) = (3 + extra_traces, 3 + extra_check_days)
   healthy_days = noisy_settings(seed, traces + check_days, [])
   faulty_days = noisy_settings(seed, traces + check_days, injected)
+  is_named = each(false, true)
+  (check_seed, skipped) = if is_named { (other_seed, 0) } else { (seed, traces) }
 
   with_tool(() => {
-    asked = "--budget {count}/3 --drifts 1,0,2.5 --check {check_days}"
+    var asked = "--budget {count}/3 --drifts 1,0,2.5 --check {check_days}"
+    if is_named { asked += " --check-seed {check_seed}" }
+    if is_named and check_seed == seed {
+      expect_refusal("tune {noisy_settings(seed, traces, injected)} {asked}", "--check-seed")
+      return
+    }
+
     printed = output_of("tune {noisy_settings(seed, traces, injected)} {asked}")
     lines = printed_totals(printed)
     var expected: List<Text> = [
@@ -803,15 +812,17 @@ test "every line of tune's report agrees with sweep's entries for the same days"
 
     (_, drift, threshold) = ranked.sorted_by(row => row.0)[0]
     expected.push("Best: drift {drift}, threshold {threshold}")
-    expected.push("Check on traces {traces + 1} to {traces + check_days}")
+    last = skipped + check_days
+    ending = if is_named { " of seed {check_seed}" } else { "" }
+    expected.push("Check on traces {skipped + 1} to {last}{ending}")
     expected.push("fault caught missed by chance median 90%")
-    healthy = sweep_entries(healthy_days, drift, threshold)
-    faulty = sweep_entries(faulty_days, drift, threshold)
+    healthy = sweep_entries(noisy_settings(check_seed, last, []), drift, threshold)
+    faulty = sweep_entries(noisy_settings(check_seed, last, injected), drift, threshold)
     for index, fault in injected {
-      expected.push(model_check_row(index + 1, fault, healthy[traces..], faulty[traces..]))
+      expected.push(model_check_row(index + 1, fault, healthy[skipped..], faulty[skipped..]))
     }
 
-    (raised, allowed) = (numbers_after(", at", healthy[traces..]).size, count * check_days / 3)
+    (raised, allowed) = (numbers_after(", at", healthy[skipped..]).size, count * check_days / 3)
     verdict = if raised > allowed { "over budget" } else { "within budget" }
     expect lines == expected + ["False alarms: {raised} ({allowed} allowed), {verdict}"]
   })
@@ -822,5 +833,13 @@ test "the number of check days changes nothing before the check" (seed: u64) wit
     command = "tune --budget 1/2 --seed {seed} --traces 4 --interval 3600 -f ramp:2@5+6"
     expect output_of("{command} --check 2").cut_text("Check on").0
       == output_of("{command} --check 9").cut_text("Check on").0
+  })
+}
+
+test "a check seed changes nothing before the check" (seed: u64) with scenarios {
+  with_tool(() => {
+    command = "tune --budget 1/2 --seed {seed} --traces 4 --interval 3600 -f ramp:2@5+6"
+    expect output_of("{command} --check-seed {seed +% 1}").cut_text("Check on").0
+      == output_of(command).cut_text("Check on").0
   })
 }

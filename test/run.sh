@@ -67,6 +67,16 @@ thresholds=$(awk '/^Best:/ { printf "%.3f,%.3f", $5, $5 - 0.001 }' report)
 "$PROGRAM" sweep --traces 1000 --summary --drift "$drift" --thresholds "$thresholds" > totals
 tail -n 2 totals | awk '{ count[NR] = $2 } END { exit !(count[1] <= 33 && count[2] > 33) }'
 
+# A check on 1,000 days of a named seed has the catches, misses and false alarms that sweep has.
+"$PROGRAM" tune --budget 1/30 --traces 30 --check 1000 --check-seed 7000 --fault step:1@600+120 > report
+grep -qx 'Check on traces 1 to 1000 of seed 7000' report
+best=$(sed -n 's/^Best: drift \(.*\), threshold /--drift \1 --thresholds /p' report)
+"$PROGRAM" sweep --seed 7000 --traces 1000 --summary $best --fault step:1@600+120 > faulty
+"$PROGRAM" sweep --seed 7000 --traces 1000 --summary $best > healthy
+test "$(awk '/^fault/ { getline; print $2, $3 }' report)" \
+  = "$(awk '/ caught / { getline; print $2, $3 }' faulty)"
+grep -q "^False alarms: $(awk 'END { print $2 }' healthy) (33 allowed)" report
+
 # Tuning on the longest traces, with the largest noise and faults and the most extreme drifts.
 for budget in 0/1 9223372036854775807/1; do
   "$PROGRAM" tune --interval 1 --traces 2 --weather 1000000 --wander 1000000 --jitter 1000000 \
