@@ -117,13 +117,25 @@ spec fn Check.has_run(self, bench: Bench, tuning: Tuning, skipped: Int, count: I
 }
 
 pub fn run(bench: Bench, tuning: Tuning, day_count: TraceCount, seed: u64?) -> Check uses nothing {
+  proved require if seed is some(named) {
+    traces.are_apart(bench.recipe.seed, bench.trace_count, named, day_count)
+  }
+
   claim match seed {
     some(named) => result.has_run(bench.with_seed(named), tuning, skipped: 0, count: day_count)
     none => result.has_run(bench, tuning, skipped: bench.trace_count, count: day_count)
   }
 
   // No check day is a tuning day.
-  claim before traces.synthesize(_, number) { number > bench.trace_count }
+  claim before traces.synthesize(recipe, number) {
+    if recipe.seed == bench.recipe.seed {
+      number > bench.trace_count
+    } else {
+      every tuned in 1..=bench.trace_count {
+        traces.origin(recipe.seed, number) != traces.origin(bench.recipe.seed, tuned)
+      }
+    }
+  }
 
   source = bench.with_seed(seed else bench.recipe.seed)
   skipped = if seed is none { bench.trace_count } else { 0 }

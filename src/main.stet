@@ -94,6 +94,12 @@ spec fn Options.is_too_little_to_tune(self) -> Bool {
     and (@faults.size == 0 or min(@traces, asked.check else @traces) < asked.budget.days)
 }
 
+spec fn Options.checks_a_tuning_day(self) -> Bool {
+  @command is :tune(asked)
+    and asked.check_seed is some(named)
+    and not traces.are_apart(@seed, @traces, named, asked.check else @traces)
+}
+
 fn main() -> u8 {
   // Each command runs just the experiment that the options ask for.
   claim before export.write_csv(bench, _) {
@@ -117,15 +123,16 @@ fn main() -> u8 {
         and options.command is :tune(asked)
         and (plan.budget, plan.drifts) == (asked.budget, asked.drifts)
         and plan.check_days == (asked.check else options.traces)
+        and plan.check_seed == asked.check_seed
         and not options.is_too_little_to_tune()
     }
   }
 
   // Options that could be read are refused exactly when a fault doesn't fit, or when `tune` has no
-  // fault or too few days.
+  // fault, too few days, or a check seed that has a tuning day among its check days.
   claim every cli.read<Options>(_, _, _, _, _) returned options {
     fits = every request in options.faults { request.fits(options.recipe().sample_count()) }
-    (result == 2) == (not fits or options.is_too_little_to_tune())
+    (result == 2) == (not fits or options.is_too_little_to_tune() or options.checks_a_tuning_day())
   }
 
   // Success means that the command ran to its end.

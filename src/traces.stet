@@ -98,9 +98,17 @@ fn generator(seed: u64, number: Int) -> random.Rng { random.stream(seed, number)
 // Traces that have the same origin are the same day.
 pub fn origin(seed: u64, number: Int) -> (u64, u64, u64, u64) { generator(seed, number).stand_in() }
 
+pub spec fn are_apart(seed: u64, count: Int, other: u64, other_count: Int) -> Bool {
+  every ours in 1..=count {
+    every theirs in 1..=other_count { origin(seed, ours) != origin(other, theirs) }
+  }
+}
+
 // Whether any of the first `count` traces of `seed` is among the first `other_count` of `other`.
 // Comparing the seeds isn't enough, since a few have each other's days under other numbers.
 pub fn share_a_day(seed: u64, count: Int, other: u64, other_count: Int) -> Bool {
+  claim result == not are_apart(seed, count, other, other_count)
+
   origins = Set.of(List.filled_by(count, index => origin(seed, index + 1)))
   for number in 1..=other_count {
     if origins.has(origin(other, number)) { return true }

@@ -7,6 +7,7 @@ import ./plan { Plan }
 import ./report
 import ./scoring { Outcome }
 import ./summary { table_text }
+import ./traces
 import ./trials { Trial }
 
 fn trial_cells(trial: Trial) -> List<Text> {
@@ -62,6 +63,10 @@ fn check_text(bench: Bench, plan: Plan, checked: Check) -> Text {
 }
 
 pub fn write_report<E>(bench: Bench, plan: Plan, write: fn([u8]) fails E) {
+  proved require if plan.check_seed is some(named) {
+    traces.are_apart(bench.recipe.seed, bench.trace_count, named, plan.check_days)
+  }
+
   // The rows and the choice depend on the bench, the budget and the drifts, and not on the check.
   claim before tuning_text(tuned, listed, chosen) {
     tuned == bench
