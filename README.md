@@ -83,7 +83,7 @@ It takes the options that `sweep` and `trace` share, and needs at least one faul
 
 **Tuning** uses traces 1 to `--traces`. Each of the `--drifts` gets the lowest threshold, to 0.001, that keeps to the budget on those days. Its misses and mean latency are for all the faults together. The best row has the fewest misses. Ties go to the lower unrounded mean, then to fewer false alarms, then to the earlier row.
 
-**The check** runs that setting on the next `--check` days, by default as many again. `--traces` and `--check` both have to be at least the budget's number of days.
+**The check** runs that setting on the next `--check` days, by default as many again, unless you [name their seed](#checking-every-run-on-the-same-days). `--traces` and `--check` both have to be at least the budget's number of days.
 - `by chance` counts the healthy days on which an alarm came during the fault's samples anyway. If it's close to `caught`, the catches say little.
 - `median` and `90%` are the latencies within which half and 90% of the days had a catch, or `missed` if too few did.
 - The last line ends `within budget` or `over budget`. Either way the choice stands, and the exit code is 0.
@@ -94,6 +94,29 @@ Before you rely on the choice:
 
 Tuning on 1,000 days and checking on 1,000 more takes about 6 seconds. The tuning days are held in memory, at 8 bytes a sample, which is 12 MB for 1,000 days at the default interval. If memory runs out, the exit code is 102.
 
+### Checking every run on the same days
+The check days move whenever `--traces` changes. With `--check-seed N`, they're traces 1 to `--check` of that seed instead, with the run's own interval, noise and faults. `--check` still defaults to `--traces`, so agree on both the seed and the number of days.
+
+```
+$ out/faultbench tune --budget 1/30 --traces 30 --check 100 --check-seed 7 --fault step:1@600+120
+...
+Best: drift 0.75, threshold 2.145
+
+Check on traces 1 to 100 of seed 7
+fault  caught  missed  by chance  median  90%
+    1      95       5          0       8   72
+False alarms: 1 (3 allowed), within budget
+```
+
+A check on the tuning days would flatter the choice, so a check seed is refused if any of its check days is one of them. In practice that means that it has to differ from `--seed`, which is 1 by default.
+
+To go through those check days, give `sweep` that seed, that many traces and the best setting, along with any `--interval`, `--weather`, `--wander` and `--jitter` that `tune` had. With the faults, it shows each of the check's catches and misses. Without them, it shows the check's false alarms.
+
+```
+out/faultbench sweep --seed 7 --traces 100 --drift 0.75 --thresholds 2.145 --fault step:1@600+120
+out/faultbench sweep --seed 7 --traces 100 --drift 0.75 --thresholds 2.145
+```
+
 ## How it works
 The oil follows a daily load cycle and the air temperature, by the top-oil model of IEC 60076-7. The weather drifts smoothly, and the load, ambient and oil sensors each wander and jitter. A fault is added to the oil readings.
 
@@ -103,7 +126,7 @@ The detector watches the *residual*: the oil reading, less what the same model e
 The proofs run from the options, once they've been read, to the numbers that the report is worded from. They're about runs that don't panic.
 
 Proved, for any settings and faults:
-- **The settings.** Each command uses the settings that were read. Every fault is kept, whole and in the order given, and the settings are refused exactly when a fault doesn't fit in the day, or `tune` has no fault or too few days. No command exits with 0 unless it has run to its end.
+- **The settings.** Each command uses the settings that were read. Every fault is kept, whole and in the order given, and the settings are refused exactly when a fault doesn't fit in the day, or `tune` has no fault, too few days, or a check seed that would reuse a tuning day. No command exits with 0 unless it has run to its end.
 - **The faults.** A step adds its size, and a ramp or a spike its even share, to the nearest thousandth of a degree. None goes past its size or the other way. A trace is its fault-free day with those amounts added to the oil readings, in floating point. The load, the ambient and the expected oil stay exactly as they were, and so does every sample outside the faults.
 - **The detector.** The sum is never below zero, and is zero after each alarm. An alarm is raised exactly when the sum reaches the threshold, with no rounding or overflow. A residual that's no larger than the drift never raises an alarm. One that's as large as the drift plus the threshold always does, and so catches any fault that's under way.
 - **Latencies.** A latency is the number of samples from the onset to the first alarm at or after it, and is never negative. A fault is missed exactly when no alarm comes while it lasts.
@@ -111,16 +134,17 @@ Proved, for any settings and faults:
 - **The sweep.** Each result comes from its own threshold, the given drift and that trace's residuals. Unless you ask for `--summary` or the output fails, every trace's results are passed on to be worded, once and in order.
 - **The totals.** At each threshold, they take in each trace's result once, with or without `--summary`. Caught and missed add up to the number of traces. Those counts, the fastest and slowest latencies, their sum, the count of false alarms and the count of fault-free samples are exact. The mean latency and the false alarm rate are the exact ratios of those numbers, rounded once.
 - **Tuning.** There's a row for each drift, in order. Its threshold keeps to the budget on the healthy tuning days, and no lower one does. Its false alarms, misses and mean latency are exact, and take in each tuning day once. The best row is the one that the rule above picks.
-- **The check.** It runs the chosen setting once on each of the days that follow the tuning days, with the faults and without. Tuning looks at no check day, and the check at no tuning day. Each day's outcome, the false alarms, `by chance` and the number allowed are exact, and a percentile is the outcome at its place.
+- **The check.** It runs the chosen setting once on each of the days that follow the tuning days, or on traces 1 to `--check` of a named seed, with the faults and without. A named seed changes no other setting. Tuning looks at no check day, and the check at no tuning day: a check day has a later number in the same seed, or starts its random numbers from a different state than every tuning day. Each day's outcome, the false alarms, `by chance` and the number allowed are exact, and a percentile is the outcome at its place.
 - **`tune` agrees with `sweep`.** Both are proved to get each day's alarms and latencies from that day's residuals, by the rules above.
 
 Only tested:
 - That the same seed and settings give identical traces. The compiler does check that synthesis reads no clock, file or outside randomness.
 - The thermal model, the noise, and working out a sample's residual. The proofs take these as they are, so they wouldn't notice a mistake there.
+- That two traces are the same day just when their random numbers start from the same state, which is how a check seed is judged.
 - Reading the options.
 - Wording and printing the results, and writing the CSV. The report's entries are compared with two separate plain detectors that read the CSV.
 - Laying out the totals, with each number in its own row and column. The printed totals are compared with the report's own entries.
-- Turning `tune`'s results into its report. That includes counting the check's `caught` and `missed`, asking for the 50% and 90% places, and saying within or over budget. Every line below the heading is compared with one that's worked out from `sweep`'s entries.
+- Turning `tune`'s results into its report. That includes naming the check days, counting the check's `caught` and `missed`, asking for the 50% and 90% places, and saying within or over budget. Every line below the heading is compared with one that's worked out from `sweep`'s entries.
 - That a refusal names the right option, and that the search for a threshold comes to an end.
 
 Checked as it runs: that each residual can be held to a thousandth of a degree, and that no total or threshold overflows. The program panics if not. The limits on faults and noise are meant to keep residuals and thresholds in range, and the tests try the largest of them. A total would take years of running to overflow.
