@@ -123,28 +123,30 @@ The oil follows a daily load cycle and the air temperature, by the top-oil model
 The detector watches the *residual*: the oil reading, less what the same model expects from the load and ambient readings. At each sample, `sum = max(0, sum + residual - drift)`. When the sum reaches the threshold, it raises an alarm and goes back to zero. The first alarm during a fault catches it, and an alarm while no fault is under way is false. The false alarm rate is for each 24 hours of time with no fault.
 
 ## What's proved and what's tested
-The proofs run from the options, once they've been read, to the numbers that the report is worded from. They're about runs that don't panic.
+The proofs run from the options, once they've been read, to the results that the report is made from. They're about runs that don't panic.
 
 Proved, for any settings and faults:
-- **The settings.** Each command uses the settings that were read. Every fault is kept, whole and in the order given, and the settings are refused exactly when a fault doesn't fit in the day, or `tune` has no fault, too few days, or a check seed that would reuse a tuning day. No command exits with 0 unless it has run to its end.
+- **The settings.** Each command uses the settings that were read. Every fault is kept, whole and in the order given. No command exits with 0 unless it has run to its end.
+- **Refusals.** Settings that could be read are refused exactly when a fault doesn't fit in the day, or when `tune` has no fault, has fewer tuning or check days than the budget's number of days, or finds that a check day matches a tuning day.
 - **The faults.** A step adds its size, and a ramp or a spike its even share, to the nearest thousandth of a degree. None goes past its size or the other way. A trace is its fault-free day with those amounts added to the oil readings, in floating point. The load, the ambient and the expected oil stay exactly as they were, and so does every sample outside the faults.
 - **The detector.** The sum is never below zero, and is zero after each alarm. An alarm is raised exactly when the sum reaches the threshold, with no rounding or overflow. A residual that's no larger than the drift never raises an alarm. One that's as large as the drift plus the threshold always does, and so catches any fault that's under way.
 - **Latencies.** A latency is the number of samples from the onset to the first alarm at or after it, and is never negative. A fault is missed exactly when no alarm comes while it lasts.
 - **False alarms.** Those that are found are exactly the alarms outside every fault, each once and in order. None of them counts as a detection.
 - **The sweep.** Each result comes from its own threshold, the given drift and that trace's residuals. Unless you ask for `--summary` or the output fails, every trace's results are passed on to be worded, once and in order.
 - **The totals.** At each threshold, they take in each trace's result once, with or without `--summary`. Caught and missed add up to the number of traces. Those counts, the fastest and slowest latencies, their sum, the count of false alarms and the count of fault-free samples are exact. The mean latency and the false alarm rate are the exact ratios of those numbers, rounded once.
-- **Tuning.** There's a row for each drift, in order. Its threshold keeps to the budget on the healthy tuning days, and no lower one does. Its false alarms, misses and mean latency are exact, and take in each tuning day once. The best row is the one that the rule above picks.
-- **The check.** It runs the chosen setting once on each of the days that follow the tuning days, or on traces 1 to `--check` of a named seed, with the faults and without. A named seed changes no other setting. Tuning looks at no check day, and the check at no tuning day: a check day has a later number in the same seed, or starts its random numbers from a different state than every tuning day. Each day's outcome, the false alarms, `by chance` and the number allowed are exact, and a percentile is the outcome at its place.
+- **Tuning.** There's a row for each drift, in order. Its threshold keeps to the budget on the healthy tuning days, and no lower one does. Its false alarms, misses and mean latency are exact, and take in each tuning day once. The best row has the fewest misses, with ties broken as described above.
+- **The check.** It runs the chosen setting once on each check day, with the faults and without. Each day's catches, misses and latencies are exact, as are the counts of false alarms and `by chance`. A percentile of the latencies is exact too, with misses counted as the slowest.
+- **The check days.** They're the `--check` traces that follow the tuning days, or traces 1 to `--check` of a named seed, which changes no other setting. They have no say in the choice. A named seed's days are only used if none of them matches a tuning day.
 - **`tune` agrees with `sweep`.** Both are proved to get each day's alarms and latencies from that day's residuals, by the rules above.
 
 Only tested:
 - That the same seed and settings give identical traces. The compiler does check that synthesis reads no clock, file or outside randomness.
 - The thermal model, the noise, and working out a sample's residual. The proofs take these as they are, so they wouldn't notice a mistake there.
-- That two traces are the same day just when their random numbers start from the same state, which is how a check seed is judged.
+- That the check days really are fresh. The proofs take it on trust that each of a seed's traces is a different day, and that two seeds' days can be matched by comparing where their random numbers start.
 - Reading the options.
 - Wording and printing the results, and writing the CSV. The report's entries are compared with two separate plain detectors that read the CSV.
 - Laying out the totals, with each number in its own row and column. The printed totals are compared with the report's own entries.
-- Turning `tune`'s results into its report. That includes naming the check days, counting the check's `caught` and `missed`, asking for the 50% and 90% places, and saying within or over budget. Every line below the heading is compared with one that's worked out from `sweep`'s entries.
+- Turning `tune`'s results into its report. That includes naming the check days, counting the check's `caught` and `missed`, asking for the 50th and 90th percentiles, working out the number of false alarms that the check is allowed, and saying within or over budget. Every line below the heading is compared with one that's worked out from `sweep`'s entries.
 - That a refusal names the right option, and that the search for a threshold comes to an end.
 
 Checked as it runs: that each residual can be held to a thousandth of a degree, and that no total or threshold overflows. The program panics if not. The limits on faults and noise are meant to keep residuals and thresholds in range, and the tests try the largest of them. A total would take years of running to overflow.
