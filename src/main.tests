@@ -119,6 +119,36 @@ test "with no noise, the latencies are those worked out by hand" with scenarios 
   })
 }
 
+test "sweep puts its faults on the same day, so a repeated one doubles in size" with scenarios {
+  with_tool(() => {
+    days = "-f step:0.6@10+4 -f step:0.6@10+4 {no_noise} --interval 3600"
+    expect output_of("sweep --drift 1 -t 0.4 {days}") == """
+      Seed 1: 1 trace of 24 samples, 3600 s apart
+      Weather 0 °C, wander 0 °C, jitter 0 °C, detector drift 1 °C
+      Fault 1: step of 0.6 °C, samples 10 to 13
+      Fault 2: step of 0.6 °C, samples 10 to 13
+
+      Trace 1, threshold 0.4
+        fault 1 caught 1 sample after onset
+        fault 2 caught 1 sample after onset
+        no false alarms
+
+      Latency of fault 1, in samples
+      threshold  caught  missed  fastest  mean  slowest
+            0.4       1       0        1   1.0        1
+
+      Latency of fault 2, in samples
+      threshold  caught  missed  fastest  mean  slowest
+            0.4       1       0        1   1.0        1
+
+      False alarms
+      threshold  count  per fault-free day
+            0.4      0               0.000
+
+      """
+  })
+}
+
 // Works out one entry of the report from a trace's CSV rows, by the spec's words. It counts in
 // thousandths of a degree, and each span is a fault's first and last samples.
 fn model_entry(rows: [Str], drift: Int, threshold: Int, spans: [(Int, Int)]) -> Text {
@@ -433,8 +463,7 @@ test "tune adds up the faults' misses, and takes the earlier of two equal rows" 
   })
 }
 
-test "tune keeps a repeated drift, and its choice stands when the check is over budget"
-    with scenarios {
+test "tune keeps a repeated drift" with scenarios {
   with_tool(() => {
     days = "-f spike:1.2@30+8 -f ramp:0.6@34+12 --interval 900 --seed 8"
     expect output_of("tune --budget 2/7 --traces 20 --check 11 --drifts 0.5,0,1,0.5 {days}") == """
@@ -445,18 +474,133 @@ test "tune keeps a repeated drift, and its choice stands when the check is over 
 
       Tuning on traces 1 to 20
       drift  threshold  false alarms  missed  mean
-        0.5      0.941             5      13   1.8
-          0     10.663             5      23   5.1
-          1      0.051             5      13   2.0
-        0.5      0.941             5      13   1.8
+        0.5      0.941             5      14   3.6
+          0     10.663             5      33   6.4
+          1      0.051             5      14   3.2
+        0.5      0.941             5      14   3.6
 
-      Best: drift 0.5, threshold 0.941
+      Best: drift 1, threshold 0.051
 
       Check on traces 21 to 31
       fault  caught  missed  by chance  median     90%
-          1       9       2          0       1  missed
-          2       7       4          0       3  missed
-      False alarms: 4 (3 allowed), over budget
+          1       9       2          0       0  missed
+          2       6       5          0      11  missed
+      False alarms: 3 (3 allowed), within budget
+
+      """
+  })
+}
+
+test "faults that overlap don't get the credit for each other in tune" with scenarios {
+  with_tool(() => {
+    days = "-f step:1@600+120 -f ramp:1@600+120 -f spike:1@600+120"
+    expect output_of("tune --budget 1/30 --traces 100 {days}") == """
+      Seed 1: 100 traces of 1,440 samples, 60 s apart
+      Weather 4 °C, wander 0.5 °C, jitter 0.3 °C, false alarm budget 1/30
+      Fault 1: step of 1 °C, samples 600 to 719
+      Fault 2: ramp of 1 °C, samples 600 to 719
+      Fault 3: spike of 1 °C, samples 600 to 719
+
+      Tuning on traces 1 to 100
+      drift  threshold  false alarms  missed  mean
+       0.25    124.461             3     279  97.3
+        0.5      26.43             3     132  63.6
+       0.75       3.59             3      77  37.5
+          1      0.664             3      74  35.3
+        1.5      0.127             3     139  42.9
+          2      0.001             0     261  58.2
+
+      Best: drift 1, threshold 0.664
+
+      Check on traces 101 to 200
+      fault  caught  missed  by chance  median     90%
+          1      92       8          0       7     111
+          2      63      37          0     108  missed
+          3      57      43          0       9  missed
+      False alarms: 5 (3 allowed), over budget
+
+      """
+  })
+}
+
+test "what one fault leaves in the sum doesn't help tune to catch a later one" with scenarios {
+  with_tool(() => {
+    days = "-f step:1@480+120 -f step:0.5@600+60"
+    expect output_of("tune --budget 1/30 --traces 100 --drifts 0.5 {days}") == """
+      Seed 1: 100 traces of 1,440 samples, 60 s apart
+      Weather 4 °C, wander 0.5 °C, jitter 0.3 °C, false alarm budget 1/30
+      Fault 1: step of 1 °C, samples 480 to 599
+      Fault 2: step of 0.5 °C, samples 600 to 659
+
+      Tuning on traces 1 to 100
+      drift  threshold  false alarms  missed  mean
+        0.5      26.43             3     107  50.6
+
+      Best: drift 0.5, threshold 26.43
+
+      Check on traces 101 to 200
+      fault  caught  missed  by chance  median     90%
+          1      92       8          1      48      99
+          2       4      96          0  missed  missed
+      False alarms: 5 (3 allowed), over budget
+
+      """
+  })
+}
+
+test "in tune, a repeated fault is judged twice, and faults don't add up or cancel" with scenarios {
+  with_tool(() => {
+    faults = "-f step:0.6@10+4 -f step:0.6@10+4 -f ramp:2@18+4 -f step:-2@18+4"
+    days = "{faults} {no_noise} --interval 3600"
+    expect output_of("tune --budget 0/1 --traces 2 --drifts 1,0.5 {days}") == """
+      Seed 1: 2 traces of 24 samples, 3600 s apart
+      Weather 0 °C, wander 0 °C, jitter 0 °C, false alarm budget 0/1
+      Fault 1: step of 0.6 °C, samples 10 to 13
+      Fault 2: step of 0.6 °C, samples 10 to 13
+      Fault 3: ramp of 2 °C, samples 18 to 21
+      Fault 4: step of -2 °C, samples 18 to 21
+
+      Tuning on traces 1 to 2
+      drift  threshold  false alarms  missed  mean
+          1      0.001             0       6   2.0
+        0.5      0.001             0       2   0.3
+
+      Best: drift 0.5, threshold 0.001
+
+      Check on traces 3 to 4
+      fault  caught  missed  by chance  median     90%
+          1       2       0          0       0       0
+          2       2       0          0       0       0
+          3       2       0          0       1       1
+          4       0       2          0  missed  missed
+      False alarms: 0 (0 allowed), within budget
+
+      """
+  })
+}
+
+test "beside a large fault, one of no size is still only caught by chance" with scenarios {
+  with_tool(() => {
+    days = "-f step:0@40+20 -f step:3@45+4 --interval 900 --check-seed 7"
+    expect output_of("tune --budget 2/1 --traces 20 --check 12 --drifts 0.25,0.5,1 {days}") == """
+      Seed 1: 20 traces of 96 samples, 900 s apart
+      Weather 4 °C, wander 0.5 °C, jitter 0.3 °C, false alarm budget 2/1
+      Fault 1: step of 0 °C, samples 40 to 59
+      Fault 2: step of 3 °C, samples 45 to 48
+
+      Tuning on traces 1 to 20
+      drift  threshold  false alarms  missed  mean
+       0.25      1.393            40      10   3.3
+        0.5      0.427            40      12   2.7
+          1      0.001             9      19   0.4
+
+      Best: drift 0.25, threshold 1.393
+
+      Check on traces 1 to 12 of seed 7
+      fault  caught  missed  by chance  median     90%
+          1       2      10          2  missed  missed
+          2      12       0          0       0       0
+      False alarms: 18 (24 allowed), within budget
 
       """
   })
