@@ -45,6 +45,14 @@ pub fn Bench.healthy(self) -> Bench {
   Bench { ..self, faults: [] }
 }
 
+// The same days, with the fault at `index` and no other.
+pub fn Bench.with_only(self, index: Int) -> Bench {
+  require 0 <= index < @faults.size
+  claim result.recipe == @recipe and result.faults == [@faults[index]]
+
+  Bench { ..self, faults: [@faults[index]] }
+}
+
 // The same settings and faults, on another seed's days.
 pub fn Bench.with_seed(self, seed: u64) -> Bench {
   claim result.recipe == Recipe { ..@recipe, seed } and result.faults == @faults

@@ -1,5 +1,6 @@
 // Runs one setting on the check days, which are the traces that follow the bench's own, or the
 // first traces of a named seed.
+import ./alone
 import ./bench { Bench, TraceCount }
 import ./cusum { Tuning }
 import ./scoring { Outcome, Score }
@@ -62,7 +63,7 @@ pub fn FaultCheck.percentile(self, percent: Percent) -> Outcome {
 data Day { false_alarms: Int, chance: Score, faulty: Score }
 
 fn run_day(bench: Bench, tuning: Tuning, number: Int) -> Day {
-  claim result.faulty.is_right_for(bench.faults, cusum.alarms(bench.residuals(number), tuning))
+  claim alone.are_right(result.faulty.outcomes, bench, tuning, number)
   claim {
     healthy = cusum.alarms(bench.healthy().residuals(number), tuning)
     result.chance.is_right_for(bench.faults, healthy)

@@ -36,14 +36,14 @@ test "the check has a sweep's outcomes, on the days that follow the bench's or o
   named: u64? = each(none, seed +% 1)
   numbers = if named is none { [3, 4, 5] } else { [1, 2, 3] }
   swept = Recipe { ..recipe, seed: named else seed }
-  faulty = numbers.map(number => sweep.score_trace(Bench(swept, 2, requests), number)[0])
   healthy = numbers.map(number => sweep.score_trace(Bench(swept, 2, []), number)[0])
 
   check = run(bench, Tuning { drift: 0.5, threshold: 1.5 }, day_count: 3, seed: named)
   expect check.false_alarms == healthy.sum(score => score.false_alarms.size)
   for index, fault in bench.faults {
+    by_itself = Bench(swept, 2, [requests[index]])
     expect check.faults[index] == FaultCheck {
-      outcomes: faulty.map(score => score.outcomes[index]),
+      outcomes: numbers.map(number => sweep.score_trace(by_itself, number)[0].outcomes[0]),
       by_chance: healthy.count(score => score.false_alarms.any(at => fault.is_under_way(at))),
     }
   }

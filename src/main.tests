@@ -887,9 +887,10 @@ fn numbers_after(label: Str, entries: [Text]) -> List<Int> {
 }
 
 // A fault's row of the check, by the ticket's words, from `sweep`'s entries for the check days.
+// Those in `faulty` have this fault and no other.
 fn model_check_row(number: Int, fault: SmallFault, healthy: [Text], faulty: [Text]) -> Text {
   (first, last) = fault.span()
-  caught = numbers_after("fault {number} caught", faulty).sorted()
+  caught = numbers_after("caught", faulty).sorted()
   missed = faulty.size - caught.size
   by_chance = healthy.count(entry => numbers_after(", at", [entry]).any(at => first <= at <= last))
   in_order = caught.map(latency => "{latency}") + List.filled_by(missed, _ => "missed")
@@ -900,10 +901,11 @@ fn model_check_row(number: Int, fault: SmallFault, healthy: [Text], faulty: [Tex
 
 type Few = Int where 0 <= it <= 7
 
-test "every line of tune's report agrees with sweep's entries for the same days" (
+test "every line of tune's report agrees with sweep's entries for each fault alone" (
   seed: u64,
   first_fault: SmallFault,
   second_fault: SmallFault?,
+  repeats_first: Bool,
   count: Few,
   extra_traces: Few,
   extra_check_days: Few,
@@ -911,9 +913,9 @@ test "every line of tune's report agrees with sweep's entries for the same days"
 ) with scenarios {
   var injected: List<SmallFault> = [first_fault]
   if second_fault is some(fault) { injected.push(fault) }
+  if repeats_first { injected.push(first_fault) }
   (traces, check_days) = (3 + extra_traces, 3 + extra_check_days)
   healthy_days = noisy_settings(seed, traces + check_days, [])
-  faulty_days = noisy_settings(seed, traces + check_days, injected)
   is_named = each(false, true)
   (check_seed, skipped) = if is_named { (other_seed, 0) } else { (seed, traces) }
 
@@ -946,7 +948,11 @@ test "every line of tune's report agrees with sweep's entries for the same days"
         expect numbers_after(", at", entries[..traces]).size > count * traces / 3
       }
 
-      caught = numbers_after("caught", sweep_entries(faulty_days, drift, threshold)[..traces])
+      caught = injected.flat_map(fault => {
+        faulty = sweep_entries(noisy_settings(seed, traces, [fault]), drift, threshold)
+        numbers_after("caught", faulty)
+      })
+
       missed = traces * injected.size - caught.size
       mean = ratio_text(caught.sum(), caught.size, places: 1)
       expected.push("{drift} {threshold} {false_alarms} {missed} {mean}")
@@ -961,8 +967,8 @@ test "every line of tune's report agrees with sweep's entries for the same days"
     expected.push("Check on traces {skipped + 1} to {last}{ending}")
     expected.push("fault caught missed by chance median 90%")
     healthy = sweep_entries(noisy_settings(check_seed, last, []), drift, threshold)
-    faulty = sweep_entries(noisy_settings(check_seed, last, injected), drift, threshold)
     for index, fault in injected {
+      faulty = sweep_entries(noisy_settings(check_seed, last, [fault]), drift, threshold)
       expected.push(model_check_row(index + 1, fault, healthy[skipped..], faulty[skipped..]))
     }
 

@@ -7,7 +7,7 @@ pub type Outcome = caught(latency: Size) | missed
 // `outcomes` is in the order of the faults, and `false_alarms` has sample numbers.
 pub data Score { outcomes: List<Outcome>, false_alarms: List<Size> }
 
-spec fn is_right(outcome: Outcome, fault: Fault, alarms: [Bool]) -> Bool {
+pub spec fn is_right(outcome: Outcome, fault: Fault, alarms: [Bool]) -> Bool {
   match outcome {
     :caught(latency) => {
       first = fault.onset + latency

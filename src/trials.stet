@@ -1,5 +1,6 @@
 // Fits a threshold to each drift on the tuning days, and picks the best. The tuning days are the
 // bench's own traces.
+import ./alone
 import ./bench { Bench }
 import ./budget { Budget }
 import ./cusum { Drift, Tuning }
@@ -69,9 +70,7 @@ spec fn Trial.has_scored(self, bench: Bench, count: Int) -> Bool {
   @scores.size == count
     and @faults.outcomes.size == count * bench.faults.size
     and every earlier, score in @scores {
-      bench.residuals(earlier + 1) returns _
-        and cusum.alarms(bench.residuals(earlier + 1), @tuning) returns _
-        and score.is_right_for(bench.faults, cusum.alarms(bench.residuals(earlier + 1), @tuning))
+      alone.are_right(score.outcomes, bench, @tuning, earlier + 1)
     }
 }
 
