@@ -12,14 +12,14 @@
 6. `sweep`'s report leaves out no fault and no false alarm, on any trace or at any threshold.
 7. Each of `tune`'s rows has a threshold that keeps to the budget on the tuning days, and no lower threshold does.
 8. The check days are never tuning days, and have no say in the choice.
-9. At the same drift and threshold, `tune` finds the same alarms and latencies on each day as `sweep` does, with the faults or without them. For a check on a named seed, that's `sweep` with that seed.
+9. On each day, `tune` finds the same catch or miss and latency for a fault as `sweep` does with that fault alone, at the same seed and setting. On healthy days, it finds the same alarms as `sweep` with no faults. For a check on a named seed, that's `sweep` with that seed.
 
 ## Other rules
 - A trace depends only on the seed, its number and the settings. Asking for more traces doesn't change the earlier ones, and every threshold sees the same readings.
 - The detector only looks for a rise. A fault of zero or negative size is accepted, and is scored like any other.
 - A second alarm during a fault is neither a detection nor a false alarm.
-- Faults may overlap. Their effects add up, and one alarm can catch several of them.
-- The sum starts each trace at zero. Neither a fault's onset nor its end resets it, so noise or an earlier fault can shorten a latency, and what a fault leaves in the sum can bring on a false alarm after it.
+- Faults may overlap. In `sweep` and `trace` their effects add up, and in `sweep` one alarm can catch several of them.
+- The sum starts each trace at zero. Neither a fault's onset nor its end resets it, so noise can shorten a latency. In `sweep`, what a fault leaves in the sum can also shorten a later one's latency, or bring on a false alarm.
 - Faults, thresholds and drifts are reported in the order given, including any that repeat. If any option but `--fault` is given twice, only the last is used, with no warning.
 - Noise alone can catch a fault, so a long one is often caught even if its size is zero.
 - A fault that doesn't fit in the day is refused, and is never cut short.

@@ -74,5 +74,11 @@ pub fn Bench.residuals(self, number: Int) -> List<Degrees> uses nothing {
   claim result.size == @recipe.sample_count()
   claim every at, sample in @trace(number) { result[at] == sample.residual() }
 
-  @trace(number).map(sample => sample.residual())
+  @residuals_on(traces.synthesize(@recipe, number))
+}
+
+// The same, for a healthy day that's already been synthesized.
+pub fn Bench.residuals_on(self, take day: List<Sample>) -> List<Degrees> {
+  traces.inject(edit day, @faults)
+  day.map(sample => sample.residual())
 }

@@ -6,8 +6,8 @@ import ./cusum { Tuning }
 import ./scoring { Outcome, Score }
 import ./traces
 
-// One fault's outcome on each day that had the faults. `by_chance` counts the healthy days on which
-// an alarm came during its samples anyway.
+// One fault's outcome on each day, judged alone. `by_chance` counts the healthy days on which an
+// alarm came during its samples anyway.
 pub data FaultCheck { outcomes: List<Outcome> = [], by_chance: Int = 0 }
 
 pub fn FaultCheck.missed(self) -> Int { @outcomes.count(outcome => outcome is :missed) }
@@ -59,11 +59,11 @@ pub fn FaultCheck.percentile(self, percent: Percent) -> Outcome {
 }
 
 // One check day. `false_alarms` counts the alarms of its healthy run, and `chance` scores those
-// same alarms as if the faults had been there.
-data Day { false_alarms: Int, chance: Score, faulty: Score }
+// same alarms as if the faults had been there. `outcomes` is from each fault's own run.
+data Day { false_alarms: Int, chance: Score, outcomes: List<Outcome> }
 
 fn run_day(bench: Bench, tuning: Tuning, number: Int) -> Day {
-  claim alone.are_right(result.faulty.outcomes, bench, tuning, number)
+  claim alone.are_right(result.outcomes, bench, tuning, number)
   claim {
     healthy = cusum.alarms(bench.healthy().residuals(number), tuning)
     result.chance.is_right_for(bench.faults, healthy)
@@ -74,14 +74,14 @@ fn run_day(bench: Bench, tuning: Tuning, number: Int) -> Day {
   Day {
     false_alarms: healthy.count(is_alarm => is_alarm),
     chance: scoring.score(bench.faults, healthy),
-    faulty: scoring.score(bench.faults, cusum.alarms(bench.residuals(number), tuning)),
+    outcomes: alone.judge(bench, [tuning], number)[0],
   }
 }
 
 // Whether this is the total of the fault at `index`, over these days.
 spec fn FaultCheck.sums_up(self, index: Int, days: [Day]) -> Bool {
   @outcomes.size == days.size
-    and (every at, day in days { day.faulty.outcomes.get(index) == @outcomes[at] })
+    and (every at, day in days { day.outcomes.get(index) == @outcomes[at] })
     and @by_chance == days.count(day => day.chance.outcomes.get(index) is some(:caught(_)))
 }
 
@@ -95,13 +95,13 @@ pub type Check {
   claim every index, fault in @faults { fault.sums_up(index, @days) }
 
 fn Check.add(edit self, day: Day) {
-  require day.faulty.outcomes.size == @faults.size and day.chance.outcomes.size == @faults.size
+  require day.outcomes.size == @faults.size and day.chance.outcomes.size == @faults.size
   claim @days == old @days + [day]
   claim @faults.size == (old @faults).size
 
   @days = proof_only(@days + [day])
   @false_alarms += day.false_alarms
-  for index, outcome in day.faulty.outcomes {
+  for index, outcome in day.outcomes {
     @faults[index].outcomes.push(outcome)
     if day.chance.outcomes[index] is :caught(_) { @faults[index].by_chance += 1 }
   }

@@ -34,7 +34,7 @@ pub spec fn Score.is_right_for(self, faults: [Fault], alarms: [Bool]) -> Bool {
     and every index in 1..@false_alarms.size { @false_alarms[index - 1] < @false_alarms[index] }
 }
 
-fn outcome_of(fault: Fault, alarms: [Bool]) -> Outcome {
+pub fn outcome_of(fault: Fault, alarms: [Bool]) -> Outcome {
   require fault.end <= alarms.size
   claim is_right(result, fault, alarms)
 

@@ -5,30 +5,29 @@ import ./bench { Bench }
 import ./budget { Budget }
 import ./cusum { Drift, Tuning }
 import ./degrees { Degrees }
-import ./scoring { Score }
+import ./scoring { Outcome }
 import ./search
 import ./summary { FaultTally }
 import ./traces
 
 // How one setting did. `false_alarms` is from the healthy days, and `faults` has the outcomes of
-// all the faults together, from the days that have them. `scores` has those days' scores, for
-// proofs.
+// all the faults, each of which was judged alone. `days` has the same outcomes by day, for proofs.
 pub type Trial {
   pub readonly tuning: Tuning,
   pub readonly false_alarms: Int,
   pub readonly faults: FaultTally = FaultTally(),
-  pub readonly scores: ProofOnly<List<Score>> = proof_only([]),
+  pub readonly days: ProofOnly<List<List<Outcome>>> = proof_only([]),
 }
-  claim @faults.outcomes == @scores.flat_map(score => score.outcomes)
+  claim @faults.outcomes == @days.flat_map(outcomes => outcomes)
 
-fn Trial.add(edit self, score: Score) {
-  claim @scores == old @scores + [score]
-  claim @faults.outcomes.size == (old @faults).outcomes.size + score.outcomes.size
+fn Trial.add(edit self, outcomes: List<Outcome>) {
+  claim @days == old @days + [outcomes]
+  claim @faults.outcomes.size == (old @faults).outcomes.size + outcomes.size
   claim @tuning == old @tuning and @false_alarms == old @false_alarms
 
-  @scores = proof_only(@scores + [score])
-  for index, outcome in score.outcomes {
-    invariant @faults.outcomes == (old @faults).outcomes + score.outcomes[..index]
+  @days = proof_only(@days + [outcomes])
+  for index, outcome in outcomes {
+    invariant @faults.outcomes == (old @faults).outcomes + outcomes[..index]
 
     @faults.add(outcome)
   }
@@ -54,7 +53,7 @@ fn fit_thresholds(bench: Bench, budget: Budget, drifts: [Drift]) -> List<Trial> 
   claim result.size == drifts.size
   claim every index, trial in result {
     trial.is_fitted(drifts[index], healthy_days(bench), budget.allowed(bench.trace_count))
-      and trial.scores.size == 0
+      and trial.days.size == 0
   }
 
   days = healthy_days(bench)
@@ -65,13 +64,11 @@ fn fit_thresholds(bench: Bench, budget: Budget, drifts: [Drift]) -> List<Trial> 
   })
 }
 
-// Whether the trial has had its score on each of the first `count` traces, and no other.
+// Whether the trial has had its outcomes on each of the first `count` traces, and no other.
 spec fn Trial.has_scored(self, bench: Bench, count: Int) -> Bool {
-  @scores.size == count
+  @days.size == count
     and @faults.outcomes.size == count * bench.faults.size
-    and every earlier, score in @scores {
-      alone.are_right(score.outcomes, bench, @tuning, earlier + 1)
-    }
+    and every earlier, outcomes in @days { alone.are_right(outcomes, bench, @tuning, earlier + 1) }
 }
 
 // Returns a trial for each drift, in order.
@@ -88,9 +85,9 @@ pub fn run(bench: Bench, budget: Budget, drifts: [Drift]) -> List<Trial> uses no
 
   var tried = fit_thresholds(bench, budget, drifts)
   spec fitted = tried
+  tunings = tried.map(trial => trial.tuning)
   for number in 1..=bench.trace_count {
-    residuals = bench.residuals(number)
-    for index in 0..tried.size {
+    for index, outcomes in alone.judge(bench, tunings, number) {
       // The trials before `index` have had this day, and the rest only the days before it.
       invariant every other, trial in tried {
         trial.tuning == fitted[other].tuning
@@ -98,7 +95,7 @@ pub fn run(bench: Bench, budget: Budget, drifts: [Drift]) -> List<Trial> uses no
           and trial.has_scored(bench, if other < index { number } else { number - 1 })
       }
 
-      tried[index].add(scoring.score(bench.faults, cusum.alarms(residuals, tried[index].tuning)))
+      tried[index].add(outcomes)
     }
   }
 

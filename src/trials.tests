@@ -1,5 +1,4 @@
 import ./faults { Request }
-import ./scoring { Outcome }
 import ./traces { Recipe }
 
 // At a drift of 1, the ramp is caught on its second sample and the step is missed.
@@ -15,7 +14,7 @@ test "with no noise, each drift's trial is as worked out by hand" {
 
 fn trial_with(outcomes: [Outcome], false_alarms: Int) -> Trial {
   var trial = Trial { tuning: Tuning { drift: 0, threshold: 1 }, false_alarms }
-  trial.add(Score { outcomes, false_alarms: [] })
+  trial.add(outcomes)
   trial
 }
 
