@@ -656,7 +656,7 @@ test "tune shows that a fault of no size is only caught by chance" with scenario
   })
 }
 
-test "tune makes a choice even if nothing is caught" with scenarios {
+test "tune names no best and runs no check if nothing is caught" with scenarios {
   with_tool(() => {
     days = "-f step:1@5+5 {no_noise} --interval 3600"
     expect output_of("tune --budget 0/1 --drifts 2,1 {days}") == """
@@ -669,14 +669,86 @@ test "tune makes a choice even if nothing is caught" with scenarios {
           2      0.001             0       1     -
           1      0.001             0       1     -
 
-      Best: drift 2, threshold 0.001
+      No best: every drift missed every fault. Try other --drifts.
+
+      """
+  })
+}
+
+test "tune names no best when the default drifts are too low for the noise" with scenarios {
+  with_tool(() => {
+    days = "--wander 3 -f step:5@600+10"
+    expect output_of("tune --budget 1/30 --traces 100 {days}") == """
+      Seed 1: 100 traces of 1,440 samples, 60 s apart
+      Weather 4 °C, wander 3 °C, jitter 0.3 °C, false alarm budget 1/30
+      Fault 1: step of 5 °C, samples 600 to 609
+
+      Tuning on traces 1 to 100
+      drift  threshold  false alarms  missed  mean
+       0.25   1115.856             3     100     -
+        0.5    891.272             3     100     -
+       0.75    669.624             3     100     -
+          1    492.249             3     100     -
+        1.5    288.441             3     100     -
+          2    140.976             3     100     -
+
+      No best: every drift missed every fault. Try other --drifts.
+
+      """
+  })
+}
+
+test "with no best, there's no check on a named seed either" with scenarios {
+  with_tool(() => {
+    days = "-f step:0.6@10+4 -f step:0.6@10+4 {no_noise} --interval 3600"
+    expect output_of("tune --budget 0/1 --drifts 1,2 {days} --check-seed 7") == """
+      Seed 1: 1 trace of 24 samples, 3600 s apart
+      Weather 0 °C, wander 0 °C, jitter 0 °C, false alarm budget 0/1
+      Fault 1: step of 0.6 °C, samples 10 to 13
+      Fault 2: step of 0.6 °C, samples 10 to 13
+
+      Tuning on traces 1 to 1
+      drift  threshold  false alarms  missed  mean
+          1      0.001             0       2     -
+          2      0.001             0       2     -
+
+      No best: every drift missed every fault. Try other --drifts.
+
+      """
+  })
+}
+
+test "one catch in any row is enough for a best and a check" with scenarios {
+  with_tool(() => {
+    days = "-f step:1@5+5 -f step:0.5@12+2 {no_noise} --interval 3600"
+    expect output_of("tune --budget 0/1 --drifts 2,0.999 {days}") == """
+      Seed 1: 1 trace of 24 samples, 3600 s apart
+      Weather 0 °C, wander 0 °C, jitter 0 °C, false alarm budget 0/1
+      Fault 1: step of 1 °C, samples 5 to 9
+      Fault 2: step of 0.5 °C, samples 12 to 13
+
+      Tuning on traces 1 to 1
+      drift  threshold  false alarms  missed  mean
+          2      0.001             0       2     -
+      0.999      0.001             0       1   0.0
+
+      Best: drift 0.999, threshold 0.001
 
       Check on traces 2 to 2
       fault  caught  missed  by chance  median     90%
-          1       0       1          0  missed  missed
+          1       1       0          0       0       0
+          2       0       1          0  missed  missed
       False alarms: 0 (0 allowed), within budget
 
       """
+  })
+}
+
+test "a run that would catch nothing is refused like any other" with scenarios {
+  with_tool(() => {
+    command = "tune --drifts 2 -f step:1@5+5 {no_noise} --interval 3600"
+    expect_refusal("{command} --budget 0/1 --check-seed 1", "--check-seed would check on days")
+    expect_refusal("{command} --budget 0/2 --traces 2 --check 1", "--check has to be at least")
   })
 }
 
