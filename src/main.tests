@@ -1006,7 +1006,7 @@ test "every line of tune's report agrees with sweep's entries for each fault alo
       "drift threshold false alarms missed mean",
     ]
 
-    var ranked = List<((Int, F64, Int, Int), Text, Text)>()
+    var ranked = List<((Int, F64, Int, Int), Text, Text)>(), catches = 0
     for row, drift in ["1", "0", "2.5"] {
       // The threshold is the only figure that's taken from tune. It's then tried, with the next
       // below.
@@ -1025,11 +1025,17 @@ test "every line of tune's report agrees with sweep's entries for each fault alo
         numbers_after("caught", faulty)
       })
 
+      catches += caught.size
       missed = traces * injected.size - caught.size
       mean = ratio_text(caught.sum(), caught.size, places: 1)
       expected.push("{drift} {threshold} {false_alarms} {missed} {mean}")
       exact_mean = if caught.is_empty() { 0.0 } else { F64(caught.sum()) / F64(caught.size) }
       ranked.push(((missed, exact_mean, false_alarms, row), drift, threshold))
+    }
+
+    if catches == 0 {
+      expect lines == expected + ["No best: every drift missed every fault. Try other --drifts."]
+      return
     }
 
     (_, drift, threshold) = ranked.sorted_by(row => row.0)[0]

@@ -102,6 +102,11 @@ pub fn run(bench: Bench, budget: Budget, drifts: [Drift]) -> List<Trial> uses no
   tried
 }
 
+// Whether the trial caught any fault on any day.
+pub spec fn Trial.has_catch(self) -> Bool {
+  any outcome in @faults.outcomes { outcome is :caught(_) }
+}
+
 // Fewer misses win, then the lower unrounded mean, and then fewer false alarms.
 spec fn Trial.beats(self, other: Trial) -> Bool {
   if @faults.missed != other.faults.missed { return @faults.missed < other.faults.missed }
@@ -135,6 +140,9 @@ pub fn find_best(tried: [Trial]) -> Size {
   }
 
   claim is_best(result, tried)
+
+  // A setting that caught nothing is never the best.
+  claim tried[result].has_catch()
 
   tried.find_min_by(trial => trial.rank()) else panic("there's at least one trial")
 }

@@ -81,7 +81,11 @@ pub fn write_report<E>(bench: Bench, plan: Plan, write: fn([u8]) fails E) {
     }
   }
 
-  claim if succeeds { tuning_text.calls.size == 1 and check_text.calls.size == 1 }
+  // There's a check exactly when some row has a catch.
+  claim if succeeds {
+    has_best = any trial in trials.run(bench, plan.budget, plan.drifts.values) { trial.has_catch() }
+    tuning_text.calls.size == 1 and check_text.calls.size == Int(has_best)
+  }
 
   write(report.settings_text(bench, "false alarm budget {plan.budget}"))
 
