@@ -13,6 +13,7 @@
 7. Each of `tune`'s rows has a threshold that keeps to the budget on the tuning days, and no lower threshold does.
 8. The check days are never tuning days, and have no say in the choice.
 9. On each day, `tune` finds the same catch or miss and latency for a fault as `sweep` does with that fault alone, at the same seed and setting. On healthy days, it finds the same alarms as `sweep` with no faults. For a check on a named seed, that's `sweep` with that seed.
+10. `tune` names a best exactly when some row has a catch. With no best, there's no check.
 
 ## Other rules
 - A trace depends only on the seed, its number and the settings. Asking for more traces doesn't change the earlier ones, and every threshold sees the same readings.

@@ -132,17 +132,19 @@ fn Trial.rank(self) -> (Int, Int, Int) {
   (@faults.missed, @faults.caught?.total else 0, @false_alarms)
 }
 
-// Returns the position of the best trial, or of the first if several tie.
-pub fn find_best(tried: [Trial]) -> Size {
-  require tried.size > 0
+// Returns the position of the best trial, or of the first if several tie. There's no best if none
+// has a catch.
+pub fn find_best(tried: [Trial]) -> Size? {
   proved require every trial in tried {
     trial.faults.outcomes.size == tried[0].faults.outcomes.size
   }
 
-  claim is_best(result, tried)
+  claim (result is not none) == any trial in tried { trial.has_catch() }
+  claim if result is some(best) { is_best(best, tried) }
 
   // A setting that caught nothing is never the best.
-  claim tried[result].has_catch()
+  claim if result is some(best) { tried[best].has_catch() }
 
-  tried.find_min_by(trial => trial.rank()) else panic("there's at least one trial")
+  if tried.all(trial => trial.faults.caught is none) { return none }
+  tried.find_min_by(trial => trial.rank())
 }

@@ -28,7 +28,10 @@ test "a lower mean beats fewer false alarms, even if both means are printed as 1
   expect find_best([trial_with(ones + [:caught(2)], 0), trial_with(ones + [:caught(1)], 5)]) == 1
 }
 
-test "with equal means or none, fewer false alarms win, and then the earlier trial" {
-  outcome = each(Outcome.missed, Outcome.caught(4))
-  expect find_best([3, 2, 2, 4].map(false_alarms => trial_with([outcome], false_alarms))) == 1
+test "with equal means, fewer false alarms win, and then the earlier trial" {
+  expect find_best([3, 2, 2, 4].map(false_alarms => trial_with([:caught(4)], false_alarms))) == 1
+}
+
+test "with no catch there's no best, whatever the false alarms" {
+  expect find_best([3, 2, 2, 4].map(false_alarms => trial_with([:missed], false_alarms))) is none
 }

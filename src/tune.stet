@@ -21,11 +21,16 @@ fn trial_cells(trial: Trial) -> List<Text> {
   ]
 }
 
-fn tuning_text(bench: Bench, tried: [Trial], best: Tuning) -> Text {
+fn best_text(best: Tuning?) -> Text {
+  tuning = best else return "No best: every drift missed every fault. Try other --drifts."
+  "Best: drift {short_text(tuning.drift)}, threshold {short_text(tuning.threshold)}"
+}
+
+fn tuning_text(bench: Bench, tried: [Trial], best: Tuning?) -> Text {
   rows = tried.map(trial_cells)
   var text = "\nTuning on traces 1 to {bench.trace_count}\n"
   text += table_text(["drift", "threshold", "false alarms", "missed", "mean"], rows)
-  text + "\nBest: drift {short_text(best.drift)}, threshold {short_text(best.threshold)}\n"
+  text + "\n{best_text(best)}\n"
 }
 
 fn latency_text(outcome: Outcome) -> Text {
@@ -71,13 +76,19 @@ pub fn write_report<E>(bench: Bench, plan: Plan, write: fn([u8]) fails E) {
   claim before tuning_text(tuned, listed, chosen) {
     tuned == bench
       and listed == trials.run(bench, plan.budget, plan.drifts.values)
-      and chosen == listed[trials.find_best(listed)].tuning
+      and chosen == trials.find_best(listed).map(at => listed[at].tuning)
+  }
+
+  // A best is named exactly when some row has a catch.
+  claim before tuning_text(_, listed, chosen) {
+    (chosen is not none) == any trial in listed { trial.has_catch() }
   }
 
   // The setting that's checked is the one that was named as the best.
   claim before check_text(tuned, asked, checked) {
     tuned == bench and asked == plan and any tuning_text(_, _, chosen) returned _ {
-      checked == check.run(bench, chosen, plan.check_days, plan.check_seed)
+      chosen is some(tuning)
+        and checked == check.run(bench, tuning, plan.check_days, plan.check_seed)
     }
   }
 
@@ -90,8 +101,10 @@ pub fn write_report<E>(bench: Bench, plan: Plan, write: fn([u8]) fails E) {
   write(report.settings_text(bench, "false alarm budget {plan.budget}"))
 
   tried = trials.run(bench, plan.budget, plan.drifts.values)
-  best = tried[trials.find_best(tried)].tuning
+  best = trials.find_best(tried).map(at => tried[at].tuning)
   write(tuning_text(bench, tried, best))
 
-  write(check_text(bench, plan, check.run(bench, best, plan.check_days, plan.check_seed)))
+  if best is some(tuning) {
+    write(check_text(bench, plan, check.run(bench, tuning, plan.check_days, plan.check_seed)))
+  }
 }
