@@ -28,9 +28,12 @@ data Options {
 }
 
 type Command =
-  | sweep(SweepOptions)  // report each fault's latency and every false alarm, at each threshold
-  | trace                // print the traces as CSV
-  | tune(TuneOptions)    // choose the drift and threshold for a false alarm budget, and check them
+  // report each latency and false alarm at each threshold, with all the faults on the same day
+  | sweep(SweepOptions)
+  // print the traces as CSV, with all the faults on the same day
+  | trace
+  // choose and check a drift and threshold for a false alarm budget, judging each fault alone
+  | tune(TuneOptions)
 
 data SweepOptions {
   drift: Drift = 0.5,  // how much of each residual the detector ignores

@@ -945,6 +945,14 @@ test "only tune takes a check seed, and its help says so" with scenarios {
   })
 }
 
+test "each command's help says whether its faults share a day" with scenarios {
+  with_tool(() => {
+    expect output_of("sweep --help").contains("all the faults on the same day")
+    expect output_of("trace --help").contains("all the faults on the same day")
+    expect output_of("tune --help").contains("judging each fault alone")
+  })
+}
+
 // The entry that `sweep` prints for each day, at one drift and threshold.
 fn sweep_entries(settings: Str, drift: Str, threshold: Str) -> List<Text> {
   parts = output_of("sweep {settings} --drift {drift} -t {threshold}").split_text("\n\n").list()
