@@ -51,6 +51,8 @@ A fault is `SHAPE:SIZE@ONSET+LENGTH`, with its size in °C and the rest in sampl
 - A `ramp` grows evenly, and has its full size on its last sample.
 - A `spike` starts at its full size, and fades evenly.
 
+**Take the false alarm rate for a budget from a run with no faults.** `sweep --summary --traces 1000 --drift 0.25 -t 124` gives 0.017 per fault-free day, but 0.089 with `--fault step:1@600+120`. Both are right. The sum isn't reset when a fault ends, so what the fault left in it can bring on an alarm later that day, and an alarm after a fault has ended is false.
+
 `out/faultbench sweep --help` lists the other options, such as the levels of weather, wander and jitter.
 
 ## Choosing a drift and a threshold
