@@ -1,7 +1,7 @@
 # Notes
 
 ## Open questions about the spec
-- **Is it right to refuse a `--check-seed` whose days are tuning days?** The ticket asks for traces 1 to `--check` of any seed, but with the run's own seed those are tuning days, which rule 8 forbids. The ticket doesn't name that rule, so it's kept, and the run is refused. `--seed` is 1 by default, so `--check-seed 1` needs another `--seed`.
+None.
 
 ## Rules that must always hold
 1. A fault's latency is the whole number of samples from its onset to the first alarm at or after it, and is never negative. If no alarm comes while the fault lasts, it's a miss.
