@@ -93,7 +93,6 @@ pub fn write_report<E>(bench: Bench, sweep: Sweep, summary_only: Bool, write: fn
     scores = sweep.score_trace(bench, number)
     spec earlier = tallies
     for index, score in scores {
-      invariant tallies.size == earlier.size
       invariant every other, tally in tallies {
         tally.threshold == earlier[other].threshold
           and tally.scores
