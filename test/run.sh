@@ -83,7 +83,13 @@ for budget in 0/1 9223372036854775807/1; do
     --fault step:1000000@86399 --fault spike:-1000000@0+50000 --fault ramp:1000000@10+50000 \
     --drifts 0,9223372036854775.807 --budget "$budget" > report
   grep -q '^9223372036854775.807  *0.001  *0  *6  *-$' report
+  tail -n 1 report | grep -qx 'No best: every drift missed every fault. Try other --drifts.'
 done
+
+# With the weather as their only noise, those faults are caught, so the largest budget gets a check.
+"$PROGRAM" tune --interval 1 --traces 2 --weather 1000000 --wander 0 --jitter 0 \
+  --fault step:1000000@86399 --fault spike:-1000000@0+50000 --fault ramp:1000000@10+50000 \
+  --drifts 0,9223372036854775.807 --budget 9223372036854775807/1 > report
 grep -q '(18446744073709551614 allowed), within budget$' report
 
 # Output that can't be written is never passed off as complete.
