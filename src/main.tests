@@ -51,6 +51,46 @@ test "a seed's later traces are those that it always has given" with scenarios {
   })
 }
 
+test "overlapping faults add up in the CSV, and every trace has them" with scenarios {
+  with_tool(() => {
+    faults = "-f ramp:0.002@0 -f spike:3@1+3 -f step:-0.5@2+1"
+    expect output_of("trace --traces 2 --interval 21600 {faults} {no_noise}") == """
+      trace,sample,seconds,load,ambient,oil,expected_oil,residual
+      1,0,0,0.490,14.464,41.544,41.544,0.000
+      1,1,21600,0.537,14.464,42.409,39.408,3.001
+      1,2,43200,0.690,21.536,52.720,51.218,1.502
+      1,3,64800,0.883,21.536,63.957,62.955,1.002
+      2,0,0,0.490,14.464,41.544,41.544,0.000
+      2,1,21600,0.537,14.464,42.409,39.408,3.001
+      2,2,43200,0.690,21.536,52.720,51.218,1.502
+      2,3,64800,0.883,21.536,63.957,62.955,1.002
+
+      """
+  })
+}
+
+test "a fault is added to each of a seed's noisy traces" with scenarios {
+  with_tool(() => {
+    days = "--seed 12 --traces 2 --interval 14400"
+    expect output_of("trace {days} -f step:2@3+2") == """
+      trace,sample,seconds,load,ambient,oil,expected_oil,residual
+      1,0,0,0.485,14.208,44.027,44.307,-0.280
+      1,1,14400,0.382,14.673,36.631,36.481,0.150
+      1,2,28800,0.669,19.187,46.561,45.883,0.678
+      1,3,43200,0.690,22.428,54.140,51.883,2.257
+      1,4,57600,0.791,21.251,59.633,57.009,2.624
+      1,5,72000,0.867,21.458,62.845,62.024,0.821
+      2,0,0,0.486,12.572,42.856,43.068,-0.212
+      2,1,14400,0.386,12.707,34.286,34.841,-0.555
+      2,2,28800,0.677,15.973,43.690,43.492,0.198
+      2,3,43200,0.685,19.671,51.043,49.055,1.988
+      2,4,57600,0.794,22.411,58.729,57.011,1.718
+      2,5,72000,0.875,19.948,61.291,61.358,-0.067
+
+      """
+  })
+}
+
 test "a reading that's just below zero is written with no sign" with scenarios {
   with_tool(() => {
     expect output_of("trace --seed 8363 --weather 40 --interval 3600").lines()[10]
@@ -144,6 +184,87 @@ test "sweep puts its faults on the same day, so a repeated one doubles in size" 
       False alarms
       threshold  count  per fault-free day
             0.4      0               0.000
+
+      """
+  })
+}
+
+test "sweep keeps the order of its faults and thresholds, and a repeated one" with scenarios {
+  with_tool(() => {
+    days = "--seed 4 --traces 2 --interval 1800 -f ramp:1.5@20+8 -f spike:0.6@10+3"
+    expect output_of("sweep {days} --drift 0.1 -t 3,1,3") == """
+      Seed 4: 2 traces of 48 samples, 1800 s apart
+      Weather 4 °C, wander 0.5 °C, jitter 0.3 °C, detector drift 0.1 °C
+      Fault 1: ramp of 1.5 °C, samples 20 to 27
+      Fault 2: spike of 0.6 °C, samples 10 to 12
+
+      Trace 1, threshold 3
+        fault 1 caught 5 samples after onset
+        fault 2 missed
+        no false alarms
+      Trace 1, threshold 1
+        fault 1 caught 3 samples after onset
+        fault 2 caught 2 samples after onset
+        no false alarms
+      Trace 1, threshold 3
+        fault 1 caught 5 samples after onset
+        fault 2 missed
+        no false alarms
+
+      Trace 2, threshold 3
+        fault 1 caught 4 samples after onset
+        fault 2 missed
+        no false alarms
+      Trace 2, threshold 1
+        fault 1 caught 3 samples after onset
+        fault 2 caught 1 sample after onset
+        2 false alarms, at 2 29
+      Trace 2, threshold 3
+        fault 1 caught 4 samples after onset
+        fault 2 missed
+        no false alarms
+
+      Latency of fault 1, in samples
+      threshold  caught  missed  fastest  mean  slowest
+              3       2       0        4   4.5        5
+              1       2       0        3   3.0        3
+              3       2       0        4   4.5        5
+
+      Latency of fault 2, in samples
+      threshold  caught  missed  fastest  mean  slowest
+              3       0       2        -     -        -
+              1       2       0        1   1.5        2
+              3       0       2        -     -        -
+
+      False alarms
+      threshold  count  per fault-free day
+              3      0               0.000
+              1      2               1.297
+              3      0               0.000
+
+      """
+  })
+}
+
+test "a summary has no false alarm rate if a fault lasts all day" with scenarios {
+  with_tool(() => {
+    days = "--seed 3 --traces 20 --interval 3600"
+    expect output_of("-f ramp:1@0 sweep --summary {days} -t 9 -t 0.5,4,100") == """
+      Seed 3: 20 traces of 24 samples, 3600 s apart
+      Weather 4 °C, wander 0.5 °C, jitter 0.3 °C, detector drift 0.5 °C
+      Fault 1: ramp of 1 °C, samples 0 to 23
+
+      Latency of fault 1, in samples
+      threshold  caught  missed  fastest  mean  slowest
+            0.5      20       0        1   9.8       21
+              4      12       8       19  21.5       23
+            100       0      20        -     -        -
+
+      False alarms
+      threshold  count  per fault-free day
+            0.5      0                   -
+              4      0                   -
+            100      0                   -
 
       """
   })
@@ -386,6 +507,7 @@ test "settings that make no sense are refused" with scenarios {
   with_tool(() => {
     expect_refusal("trace -f step:2@1440", "step:2@1440 runs past the day's last sample, 1439")
     expect_refusal("trace -f step:2@1400+41", "runs past the day's last sample")
+    expect_refusal("sweep -f step:1@0+10 -f spike:2@1400+41", "spike:2@1400+41 runs past")
     expect_refusal("trace -f wave:2@5", "must be like step:2@600+120")
     expect_refusal("trace --interval 7", "divides a day evenly")
     expect_refusal("trace --interval 0", "divides a day evenly")
@@ -934,6 +1056,33 @@ test "a check seed is refused if a check day would be a tuning day" with scenari
     expect_refusal("{command} --check-seed {shifted} --traces 2 --check 1", message)
     expect_refusal("{command} --seed {shifted} --check-seed 1 --check 2", message)
     expect output_of("{command} --check-seed {shifted} --check 2").contains("of seed {shifted}\n")
+  })
+}
+
+// This seed's first trace is the fourth of seed 1.
+test "a check seed's days may start just after the tuning days, but no sooner" with scenarios {
+  with_tool(() => {
+    asked = "--budget 1/1 --check 4 --drifts 0,0.5 --check-seed 7681369315911520509"
+    days = "--interval 3600 -f step:1@5+6"
+    expect output_of("tune {asked} {days} --traces 3") == """
+      Seed 1: 3 traces of 24 samples, 3600 s apart
+      Weather 4 °C, wander 0.5 °C, jitter 0.3 °C, false alarm budget 1/1
+      Fault 1: step of 1 °C, samples 5 to 10
+
+      Tuning on traces 1 to 3
+      drift  threshold  false alarms  missed  mean
+          0      0.979             3       0   0.7
+        0.5      0.079             3       0   0.0
+
+      Best: drift 0.5, threshold 0.079
+
+      Check on traces 1 to 4 of seed 7681369315911520509
+      fault  caught  missed  by chance  median  90%
+          1       4       0          4       0    0
+      False alarms: 10 (4 allowed), over budget
+
+      """
+    expect_refusal("tune {asked} {days} --traces 4", "--check-seed")
   })
 }
 
