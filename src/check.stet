@@ -1,7 +1,7 @@
-// Runs one setting on the check days, which are the traces that follow the bench's own, or the
-// first traces of a named seed.
+// Runs one setting on the check days.
 import ./alone
-import ./bench { Bench, TraceCount }
+import ./bench { Bench }
+import ./check_days { CheckDays }
 import ./cusum { Tuning }
 import ./scoring { Outcome, Score }
 import ./traces
@@ -117,15 +117,9 @@ spec fn Check.has_run(self, bench: Bench, tuning: Tuning, skipped: Int, count: I
   }
 }
 
-pub fn run(bench: Bench, tuning: Tuning, day_count: TraceCount, seed: u64?) -> Check uses nothing {
-  proved require if seed is some(named) {
-    traces.are_apart(bench.recipe.seed, bench.trace_count, named, day_count)
-  }
-
-  claim match seed {
-    some(named) => result.has_run(bench.with_seed(named), tuning, skipped: 0, count: day_count)
-    none => result.has_run(bench, tuning, skipped: bench.trace_count, count: day_count)
-  }
+pub fn run(bench: Bench, tuning: Tuning, days: CheckDays) -> Check uses nothing {
+  proved require days.are_fresh(bench)
+  claim result.has_run(bench.with_seed(days.seed), tuning, days.skipped, days.count)
 
   // No check day is a tuning day.
   claim before traces.synthesize(recipe, number) {
@@ -138,14 +132,13 @@ pub fn run(bench: Bench, tuning: Tuning, day_count: TraceCount, seed: u64?) -> C
     }
   }
 
-  source = bench.with_seed(seed else bench.recipe.seed)
-  skipped = if seed is none { bench.trace_count } else { 0 }
+  source = bench.with_seed(days.seed)
   var check = Check { faults: List.filled(bench.faults.size, FaultCheck {}) }
-  for day in 0..day_count {
+  for index in 0..days.count {
     // The check has had the days before this one.
-    invariant check.has_run(source, tuning, skipped, day)
+    invariant check.has_run(source, tuning, days.skipped, index)
 
-    check.add(run_day(source, tuning, skipped + day + 1))
+    check.add(run_day(source, tuning, days.number(index)))
   }
 
   check

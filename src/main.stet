@@ -4,6 +4,7 @@ import io
 import system
 import ./bench { Bench, TraceCount }
 import ./budget { Budget }
+import ./check_days { CheckDays }
 import ./cusum { Drift }
 import ./degrees { NoiseLevel }
 import ./export
@@ -74,8 +75,8 @@ fn Options.recipe(self) -> Recipe {
 fn SweepOptions.sweep(self) -> Sweep { Sweep { drift: @drift, thresholds: @thresholds } }
 
 fn TuneOptions.plan(self, bench: Bench) -> Plan {
-  check_days = @check else bench.trace_count
-  Plan { budget: @budget, drifts: @drifts, check_days, check_seed: @check_seed }
+  check_days = CheckDays(bench, @check else bench.trace_count, @check_seed)
+  Plan { budget: @budget, drifts: @drifts, check_days }
 }
 
 fn report_error(exit_code: u8, message: Str) -> u8 {
@@ -90,6 +91,13 @@ spec fn Options.asks_for(self, bench: Bench) -> Bool {
     and every index, request in @faults {
       request.is_met_by(bench.faults[index], recipe.sample_count())
     }
+}
+
+spec fn Options.asks_to_check(self, days: CheckDays) -> Bool {
+  @command is :tune(asked) and days.count == (asked.check else @traces) and match asked.check_seed {
+    some(named) => days.seed == named and days.skipped == 0
+    none => days.seed == @seed and days.skipped == @traces
+  }
 }
 
 spec fn Options.is_too_little_to_tune(self) -> Bool {
@@ -125,8 +133,7 @@ fn main() -> u8 {
       options.asks_for(bench)
         and options.command is :tune(asked)
         and (plan.budget, plan.drifts) == (asked.budget, asked.drifts)
-        and plan.check_days == (asked.check else options.traces)
-        and plan.check_seed == asked.check_seed
+        and options.asks_to_check(plan.check_days)
         and not options.is_too_little_to_tune()
     }
   }
@@ -150,15 +157,17 @@ fn main() -> u8 {
     return report_error(2, "--fault {e.request} runs past the day's last sample, {e.last_sample}")
   }
 
-  if options.command is :tune(asked) and asked.plan(bench).refusal(bench) is some(refusal) {
-    return report_error(2, refusal.message)
-  }
-
-  io.with_stdout(write => match options.command {
-    :sweep(asked) => report.write_report(bench, asked.sweep(), asked.summary, write)
-    :trace => export.write_csv(bench, write)
-    :tune(asked) => tune.write_report(bench, asked.plan(bench), write)
-  }) catch e {
+  match options.command {
+    :sweep(asked) => {
+      io.with_stdout(write => report.write_report(bench, asked.sweep(), asked.summary, write))
+    }
+    :trace => io.with_stdout(write => export.write_csv(bench, write))
+    :tune(asked) => {
+      plan = asked.plan(bench)
+      if plan.refusal(bench) is some(refusal) { return report_error(2, refusal.message) }
+      io.with_stdout(write => tune.write_report(bench, plan, write))
+    }
+  } catch e {
     return report_error(101, "the output is incomplete: {e.text()}")
   }
 

@@ -1,9 +1,9 @@
 // What `tune` is asked to do, and when that's refused.
-import ./bench { Bench, TraceCount }
+import ./bench { Bench }
 import ./budget { Budget }
+import ./check_days { CheckDays }
 import ./cusum { Drift }
 import ./degrees { Degrees }
-import ./traces
 
 pub data Drifts { values: List<Drift> } where values.size > 0
 
@@ -21,7 +21,7 @@ pub Drifts is FromText {
   }
 }
 
-pub data Plan { budget: Budget, drifts: Drifts, check_days: TraceCount, check_seed: u64? }
+pub data Plan { budget: Budget, drifts: Drifts, check_days: CheckDays }
 
 pub table Refusal    | message: Str {
   no_fault           | "--fault is needed, to choose among the drifts"
@@ -33,12 +33,8 @@ pub table Refusal    | message: Str {
 pub fn Plan.refusal(self, bench: Bench) -> Refusal? {
   if bench.faults.is_empty() { return :no_fault }
   if bench.trace_count < @budget.days { return :too_few_traces }
-  if @check_days < @budget.days { return :too_few_check_days }
-  if @check_seed is some(seed)
-      and traces.share_a_day(bench.recipe.seed, bench.trace_count, seed, @check_days) {
-    return :reused_days
-  }
-
+  if @check_days.count < @budget.days { return :too_few_check_days }
+  if @check_days.reuse_a_tuning_day(bench) { return :reused_days }
   none
 }
 

@@ -1,13 +1,13 @@
 // Chooses a drift and a threshold for a false alarm budget, checks them, and words the results.
 import ./bench { Bench }
 import ./check { Check }
+import ./check_days { CheckDays }
 import ./cusum { Tuning }
 import ./degrees { short_text }
 import ./plan { Plan }
 import ./report
 import ./scoring { Outcome }
 import ./summary { table_text }
-import ./traces
 import ./trials { Trial }
 
 fn trial_cells(trial: Trial) -> List<Text> {
@@ -40,11 +40,9 @@ fn latency_text(outcome: Outcome) -> Text {
   }
 }
 
-fn check_days_text(bench: Bench, plan: Plan) -> Text {
-  match plan.check_seed {
-    some(seed) => "1 to {plan.check_days} of seed {seed}"
-    none => "{bench.trace_count + 1} to {bench.trace_count + plan.check_days}"
-  }
+fn check_days_text(bench: Bench, days: CheckDays) -> Text {
+  range = "{days.number(0)} to {days.number(days.count - 1)}"
+  if days.follow_tuning_days(bench) { range } else { "{range} of seed {days.seed}" }
 }
 
 fn check_text(bench: Bench, plan: Plan, checked: Check) -> Text {
@@ -60,17 +58,15 @@ fn check_text(bench: Bench, plan: Plan, checked: Check) -> Text {
     ])
   }
 
-  allowed = plan.budget.allowed(plan.check_days)
+  allowed = plan.budget.allowed(plan.check_days.count)
   verdict = if checked.false_alarms <= allowed { "within" } else { "over" }
-  var text = "\nCheck on traces {check_days_text(bench, plan)}\n"
+  var text = "\nCheck on traces {check_days_text(bench, plan.check_days)}\n"
   text += table_text(["fault", "caught", "missed", "by chance", "median", "90%"], rows)
   text + "False alarms: {checked.false_alarms} ({allowed} allowed), {verdict} budget\n"
 }
 
 pub fn write_report<E>(bench: Bench, plan: Plan, write: fn([u8]) fails E) {
-  proved require if plan.check_seed is some(named) {
-    traces.are_apart(bench.recipe.seed, bench.trace_count, named, plan.check_days)
-  }
+  proved require plan.check_days.are_fresh(bench)
 
   // The rows and the choice depend on the bench, the budget and the drifts, and not on the check.
   claim before tuning_text(tuned, listed, chosen) {
@@ -87,8 +83,7 @@ pub fn write_report<E>(bench: Bench, plan: Plan, write: fn([u8]) fails E) {
   // The setting that's checked is the one that was named as the best.
   claim before check_text(tuned, asked, checked) {
     tuned == bench and asked == plan and any tuning_text(_, _, chosen) returned _ {
-      chosen is some(tuning)
-        and checked == check.run(bench, tuning, plan.check_days, plan.check_seed)
+      chosen is some(tuning) and checked == check.run(bench, tuning, plan.check_days)
     }
   }
 
@@ -105,6 +100,6 @@ pub fn write_report<E>(bench: Bench, plan: Plan, write: fn([u8]) fails E) {
   write(tuning_text(bench, tried, best))
 
   if best is some(tuning) {
-    write(check_text(bench, plan, check.run(bench, tuning, plan.check_days, plan.check_seed)))
+    write(check_text(bench, plan, check.run(bench, tuning, plan.check_days)))
   }
 }
