@@ -1,5 +1,6 @@
 // These tests run the real main on a simulated machine.
 import server/scenarios { CommandResult, run_command, start_command }
+import ./reports { Report, false_alarms_in, latencies_in, ratio_text }
 
 fn with_tool(scene: fn()) { scenarios.run(main, autostart: false, scene) }
 
@@ -339,8 +340,7 @@ test "the report agrees with a plain detector that reads the CSV" (
       }
     }
 
-    expect printed.split_text("\n\n").filter(part => part.starts_with("Trace ")).join("\n\n")
-      == expected.trim()
+    expect Report(printed).entries.join("\n\n") == expected.trim()
   })
 }
 
@@ -388,31 +388,10 @@ test "in the CSV, faults move the oil and the residual, and nothing else" (
   })
 }
 
-// The numbers that follow `label` in the entries for one threshold.
-fn entry_numbers(printed: Str, threshold: Int, label: Str) -> List<Int> {
-  var numbers = List<Int>(), is_wanted = false
-  for line in printed.lines() {
-    if line.starts_with("Trace ") { is_wanted = line.ends_with(", threshold {threshold}") }
-    if is_wanted and line.cut_text(label).1 is some(rest) {
-      numbers.append(rest.words().filter_map(word => word.to_int()))
-    }
-  }
-
-  numbers
-}
-
-// Divides in whole numbers, and rounds a half up.
-fn ratio_text(top: Int, bottom: Int, places: Int) -> Text {
-  if bottom == 0 { return "-" }
-  scale = 10.pow(places)
-  rounded = (2 * top * scale + bottom) / (2 * bottom)
-  "{rounded / scale}.{(rounded % scale).zero_pad(places)}"
-}
-
 // Works out the totals of a report on hourly samples from its own entries, with one space between
 // columns.
 fn totals_from_entries(
-  printed: Str,
+  report: Report,
   trace_count: Int,
   thresholds: [Int],
   spans: [(Int, Int)],
@@ -422,7 +401,7 @@ fn totals_from_entries(
     lines.push("Latency of fault {fault}, in samples")
     lines.push("threshold caught missed fastest mean slowest")
     for threshold in thresholds {
-      caught = entry_numbers(printed, threshold, "fault {fault} caught")
+      caught = latencies_in(report.entries_at(threshold), fault)
       spread = if caught.min() is some(fastest) and caught.max() is some(slowest) {
         "{fastest} {ratio_text(caught.sum(), caught.size, places: 1)} {slowest}"
       } else {
@@ -441,17 +420,11 @@ fn totals_from_entries(
   lines.push("False alarms")
   lines.push("threshold count per fault-free day")
   for threshold in thresholds {
-    count = entry_numbers(printed, threshold, ", at").size
+    count = false_alarms_in(report.entries_at(threshold)).size
     lines.push("{threshold} {count} {ratio_text(count * 24, free_hours, places: 3)}")
   }
 
   lines
-}
-
-// The lines after the settings and the entries, with one space between columns.
-fn printed_totals(printed: Str) -> List<Text> {
-  tables = printed.split_text("\n\n").list()[1..].filter(part => not part.starts_with("Trace "))
-  tables.flat_map(part => part.lines()).map(line => line.words().list().join(" "))
 }
 
 test "the totals of several noisy traces agree with the report's own entries" (
@@ -460,16 +433,15 @@ test "the totals of several noisy traces agree with the report's own entries" (
 ) with scenarios {
   spans = injected.map(fault => fault.span())
   with_tool(() => {
-    printed = output_of("sweep {noisy_settings(seed, 5, injected)} --drift 0.2 -t 3,1,8")
-    expect printed_totals(printed) == totals_from_entries(printed, 5, [3, 1, 8], spans)
+    report = Report(output_of("sweep {noisy_settings(seed, 5, injected)} --drift 0.2 -t 3,1,8"))
+    expect report.result_lines() == totals_from_entries(report, 5, [3, 1, 8], spans)
   })
 }
 
 test "--summary leaves out the traces, and nothing else" with scenarios {
   with_tool(() => {
     command = "sweep --interval 600 --traces 3 --drift 0.1 -f ramp:1@60+20"
-    kept = output_of(command).split_text("\n\n").filter(part => not part.starts_with("Trace "))
-    expect output_of("{command} --summary") == kept.join("\n\n")
+    expect output_of("{command} --summary") == Report(output_of(command)).others.join("\n\n")
   })
 }
 
@@ -1104,24 +1076,16 @@ test "each command's help says whether its faults share a day" with scenarios {
 
 // The entry that `sweep` prints for each day, at one drift and threshold.
 fn sweep_entries(settings: Str, drift: Str, threshold: Str) -> List<Text> {
-  parts = output_of("sweep {settings} --drift {drift} -t {threshold}").split_text("\n\n").list()
-  parts.filter(part => part.starts_with("Trace ")).map(part => "{part}")
-}
-
-// The numbers that follow `label` on any line of the entries.
-fn numbers_after(label: Str, entries: [Text]) -> List<Int> {
-  entries
-    .flat_map(entry => entry.lines())
-    .flat_map(line => (line.cut_text(label).1 else "").words().filter_map(word => word.to_int()))
+  Report(output_of("sweep {settings} --drift {drift} -t {threshold}")).entries
 }
 
 // A fault's row of the check, by the ticket's words, from `sweep`'s entries for the check days.
 // Those in `faulty` have this fault and no other.
 fn model_check_row(number: Int, fault: SmallFault, healthy: [Text], faulty: [Text]) -> Text {
   (first, last) = fault.span()
-  caught = numbers_after("caught", faulty).sorted()
+  caught = latencies_in(faulty, fault: 1).sorted()
   missed = faulty.size - caught.size
-  by_chance = healthy.count(entry => numbers_after(", at", [entry]).any(at => first <= at <= last))
+  by_chance = healthy.count(entry => false_alarms_in([entry]).any(at => first <= at <= last))
   in_order = caught.map(latency => "{latency}") + List.filled_by(missed, _ => "missed")
   median = in_order[(faulty.size + 1) / 2 - 1]
   ninety = in_order[(faulty.size * 9 + 9) / 10 - 1]
@@ -1157,7 +1121,7 @@ test "every line of tune's report agrees with sweep's entries for each fault alo
     }
 
     printed = output_of("tune {noisy_settings(seed, traces, injected)} {asked}")
-    lines = printed_totals(printed)
+    lines = Report(printed).result_lines()
     var expected: List<Text> = [
       "Tuning on traces 1 to {traces}",
       "drift threshold false alarms missed mean",
@@ -1168,18 +1132,17 @@ test "every line of tune's report agrees with sweep's entries for each fault alo
       // The threshold is the only figure that's taken from tune. It's then tried, with the next
       // below.
       threshold = lines[2 + row].words().get(1) else panic("a row has a threshold")
-      false_alarms =
-        numbers_after(", at", sweep_entries(healthy_days, drift, threshold)[..traces]).size
+      false_alarms = false_alarms_in(sweep_entries(healthy_days, drift, threshold)[..traces]).size
       expect false_alarms <= count * traces / 3
       lower = (degrees.Degrees.read(threshold) else panic("not a threshold")) - 0.001
       if lower > 0 {
         entries = sweep_entries(healthy_days, drift, "{lower}")
-        expect numbers_after(", at", entries[..traces]).size > count * traces / 3
+        expect false_alarms_in(entries[..traces]).size > count * traces / 3
       }
 
       caught = injected.flat_map(fault => {
         faulty = sweep_entries(noisy_settings(seed, traces, [fault]), drift, threshold)
-        numbers_after("caught", faulty)
+        latencies_in(faulty, fault: 1)
       })
 
       catches += caught.size
@@ -1207,7 +1170,7 @@ test "every line of tune's report agrees with sweep's entries for each fault alo
       expected.push(model_check_row(index + 1, fault, healthy[skipped..], faulty[skipped..]))
     }
 
-    (raised, allowed) = (numbers_after(", at", healthy[skipped..]).size, count * check_days / 3)
+    (raised, allowed) = (false_alarms_in(healthy[skipped..]).size, count * check_days / 3)
     verdict = if raised > allowed { "over budget" } else { "within budget" }
     expect lines == expected + ["False alarms: {raised} ({allowed} allowed), {verdict}"]
   })
