@@ -1,4 +1,4 @@
-import ./faults { Request }
+import ./bench { bench_with, hourly }
 import ./sweep { Sweep, Thresholds }
 import ./traces { Recipe }
 
@@ -29,19 +29,19 @@ test "misses take the last places" {
 test "the check has a sweep's outcomes, on the days that follow the bench's or on a named seed's" (
   seed: u64,
 ) {
-  recipe = Recipe { seed, interval: 3600, weather: 4, wander: 0.5, jitter: 1 }
-  requests = ["step:1@3+4", "ramp:2@5+9"].map(text => Request.read(text) else panic("mistyped"))
-  bench = Bench(recipe, 2, requests)
+  recipe = Recipe { ..hourly, seed, jitter: 1 }
+  requests = ["step:1@3+4", "ramp:2@5+9"]
+  bench = bench_with(recipe, 2, requests)
   sweep = Sweep { drift: 0.5, thresholds: Thresholds { values: [1.5] } }
   named: u64? = each(none, seed +% 1)
   numbers = if named is none { [3, 4, 5] } else { [1, 2, 3] }
   swept = Recipe { ..recipe, seed: named else seed }
-  healthy = numbers.map(number => sweep.score_trace(Bench(swept, 2, []), number)[0])
+  healthy = numbers.map(number => sweep.score_trace(bench_with(swept, 2, []), number)[0])
 
   check = run(bench, Tuning { drift: 0.5, threshold: 1.5 }, CheckDays(bench, 3, named))
   expect check.false_alarms == healthy.sum(score => score.false_alarms.size)
   for index, fault in bench.faults {
-    by_itself = Bench(swept, 2, [requests[index]])
+    by_itself = bench_with(swept, 2, [requests[index]])
     expect check.faults[index] == FaultCheck {
       outcomes: numbers.map(number => sweep.score_trace(by_itself, number)[0].outcomes[0]),
       by_chance: healthy.count(score => score.false_alarms.any(at => fault.is_under_way(at))),

@@ -1,15 +1,4 @@
-import ./faults { Request }
-import ./traces { Recipe }
-
-// Each trace has 24 samples.
-fn bench_with(requests: [Str], trace_count: Int = 3) -> Bench {
-  recipe = Recipe { seed: 1, interval: 3600, weather: 0, wander: 0, jitter: 0 }
-  Bench(
-    recipe,
-    trace_count,
-    requests.map(request => Request.read(request) else panic("not a fault")),
-  )
-}
+import ./bench { bench_with, calm_hourly }
 
 // The faults overlap, and leave half of each day free.
 test "misses stay out of the latencies, and faults' time out of the false alarm rate" {
@@ -17,7 +6,7 @@ test "misses stay out of the latencies, and faults' time out of the false alarm 
   tally.add(Score { outcomes: [:caught(7), :missed], false_alarms: [20, 21] })
   tally.add(Score { outcomes: [:missed, :missed], false_alarms: [] })
   tally.add(Score { outcomes: [:caught(2), :missed], false_alarms: [15] })
-  expect text(bench_with(["step:1@0+8", "step:1@4+8"]), [tally]) == """
+  expect text(bench_with(calm_hourly, 3, ["step:1@0+8", "step:1@4+8"]), [tally]) == """
 
     Latency of fault 1, in samples
     threshold  caught  missed  fastest  mean  slowest
@@ -35,7 +24,7 @@ test "misses stay out of the latencies, and faults' time out of the false alarm 
 }
 
 test "a fault that lasts all day leaves no false alarm rate" {
-  expect text(bench_with(["step:1@0"]), [Tally(1, fault_count: 1)])
+  expect text(bench_with(calm_hourly, 3, ["step:1@0"]), [Tally(1, fault_count: 1)])
     .ends_with("        1      0                   -\n")
 }
 
@@ -58,9 +47,9 @@ fn printed_mean(total: Size, count: Int) -> Text {
 fn printed_rate(count: Size, trace_count: Int, free_hours: Int) -> Text {
   fault = "step:1@{free_hours}"
   bench = if free_hours < 24 {
-    bench_with([fault], trace_count)
+    bench_with(calm_hourly, trace_count, [fault])
   } else {
-    bench_with([], trace_count)
+    bench_with(calm_hourly, trace_count, [])
   }
 
   var tally = Tally(1, bench.faults.size)

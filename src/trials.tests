@@ -1,11 +1,9 @@
-import ./faults { Request }
-import ./traces { Recipe }
+import ./bench { bench_with, calm_hourly }
 
 // At a drift of 1, the ramp is caught on its second sample and the step is missed.
 test "with no noise, each drift's trial is as worked out by hand" {
-  recipe = Recipe { seed: 1, interval: 3600, weather: 0, wander: 0, jitter: 0 }
-  requests = ["ramp:4@10+4", "step:0.8@20+2"].map(text => Request.read(text) else panic("mistyped"))
-  tried = run(Bench(recipe, 3, requests), Budget { count: 1, days: 2 }, [1, 4, 0.5, 1])
+  bench = bench_with(calm_hourly, 3, ["ramp:4@10+4", "step:0.8@20+2"])
+  tried = run(bench, Budget { count: 1, days: 2 }, [1, 4, 0.5, 1])
   expect tried.map(trial => trial.tuning.drift) == [1, 4, 0.5, 1]
   expect tried.all(trial => trial.tuning.threshold == 0.001)
 
