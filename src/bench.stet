@@ -53,7 +53,7 @@ pub fn Bench.with_only(self, index: Int) -> Bench {
   Bench { ..self, faults: [@faults[index]] }
 }
 
-// The same settings and faults, on another seed's days.
+// The same noise, interval and faults, on another seed's days.
 pub fn Bench.with_seed(self, seed: u64) -> Bench {
   claim result.recipe == Recipe { ..@recipe, seed } and result.faults == @faults
 

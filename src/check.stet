@@ -2,7 +2,7 @@
 import ./alone
 import ./bench { Bench }
 import ./check_days { CheckDays }
-import ./cusum { Tuning }
+import ./cusum { Setting }
 import ./scoring { Outcome, Score }
 import ./traces
 
@@ -62,19 +62,19 @@ pub fn FaultCheck.percentile(self, percent: Percent) -> Outcome {
 // same alarms as if the faults had been there. `outcomes` is from each fault's own run.
 data Day { false_alarms: Int, chance: Score, outcomes: List<Outcome> }
 
-fn run_day(bench: Bench, tuning: Tuning, number: Int) -> Day {
-  claim alone.are_right(result.outcomes, bench, tuning, number)
+fn run_day(bench: Bench, setting: Setting, number: Int) -> Day {
+  claim alone.are_right(result.outcomes, bench, setting, number)
   claim {
-    healthy = cusum.alarms(bench.healthy().residuals(number), tuning)
+    healthy = cusum.alarms(bench.healthy().residuals(number), setting)
     result.chance.is_right_for(bench.faults, healthy)
       and result.false_alarms == healthy.count(is_alarm => is_alarm)
   }
 
-  healthy = cusum.alarms(bench.healthy().residuals(number), tuning)
+  healthy = cusum.alarms(bench.healthy().residuals(number), setting)
   Day {
     false_alarms: healthy.count(is_alarm => is_alarm),
     chance: scoring.score(bench.faults, healthy),
-    outcomes: alone.judge(bench, [tuning], number)[0],
+    outcomes: alone.judge(bench, [setting], number)[0],
   }
 }
 
@@ -108,18 +108,18 @@ fn Check.add(edit self, day: Day) {
 }
 
 // Whether the check has had each of the `count` traces after the first `skipped`, and no other.
-spec fn Check.has_run(self, bench: Bench, tuning: Tuning, skipped: Int, count: Int) -> Bool {
+spec fn Check.has_run(self, bench: Bench, setting: Setting, skipped: Int, count: Int) -> Bool {
   @faults.size == bench.faults.size and @days.size == count and every earlier, day in @days {
     number = skipped + earlier + 1
     number <= Int.max_value()
-      and run_day(bench, tuning, number) returns _
-      and day == run_day(bench, tuning, number)
+      and run_day(bench, setting, number) returns _
+      and day == run_day(bench, setting, number)
   }
 }
 
-pub fn run(bench: Bench, tuning: Tuning, days: CheckDays) -> Check uses nothing {
+pub fn run(bench: Bench, setting: Setting, days: CheckDays) -> Check uses nothing {
   proved require days.are_fresh(bench)
-  claim result.has_run(bench.with_seed(days.seed), tuning, days.skipped, days.count)
+  claim result.has_run(bench.with_seed(days.seed), setting, days.skipped, days.count)
 
   // No check day is a tuning day.
   claim before traces.synthesize(recipe, number) {
@@ -136,9 +136,9 @@ pub fn run(bench: Bench, tuning: Tuning, days: CheckDays) -> Check uses nothing 
   var check = Check { faults: List.filled(bench.faults.size, FaultCheck {}) }
   for index in 0..days.count {
     // The check has had the days before this one.
-    invariant check.has_run(source, tuning, days.skipped, index)
+    invariant check.has_run(source, setting, days.skipped, index)
 
-    check.add(run_day(source, tuning, days.number(index)))
+    check.add(run_day(source, setting, days.number(index)))
   }
 
   check

@@ -38,7 +38,7 @@ test "the check has a sweep's outcomes, on the days that follow the bench's or o
   swept = Recipe { ..recipe, seed: named else seed }
   healthy = numbers.map(number => sweep.score_trace(bench_with(swept, 2, []), number)[0])
 
-  check = run(bench, Tuning { drift: 0.5, threshold: 1.5 }, CheckDays(bench, 3, named))
+  check = run(bench, Setting { drift: 0.5, threshold: 1.5 }, CheckDays(bench, 3, named))
   expect check.false_alarms == healthy.sum(score => score.false_alarms.size)
   for index, fault in bench.faults {
     by_itself = bench_with(swept, 2, [requests[index]])

@@ -1,6 +1,6 @@
 // Draws a run as one character for each sample, with ! for an alarm.
 fn drawn(residuals: [Degrees], drift: Drift, threshold: Threshold) -> Text {
-  alarms(residuals, Tuning { drift, threshold })
+  alarms(residuals, Setting { drift, threshold })
     .map(is_alarm => if is_alarm { "!" } else { "." })
     .join("")
 }

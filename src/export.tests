@@ -1,7 +1,7 @@
 // These tests run the `trace` command.
 import server/scenarios
 import ./main { no_noise, output_of, with_tool }
-import ./small_runs { SmallFault, noisy_settings }
+import ./small_runs { SmallFault, noisy_options }
 
 // A CSV row's readings, in thousandths.
 data Row { load: Int, ambient: Int, oil: Int, expected_oil: Int, residual: Int }
@@ -120,8 +120,8 @@ test "in the CSV, faults move the oil and the residual, and nothing else" (
   injected: List<SmallFault>,
 ) with scenarios {
   with_tool(() => {
-    healthy = rows_of(output_of("trace {noisy_settings(seed, 2, [])}"))
-    faulty = rows_of(output_of("trace {noisy_settings(seed, 2, injected)}"))
+    healthy = rows_of(output_of("trace {noisy_options(seed, 2, [])}"))
+    faulty = rows_of(output_of("trace {noisy_options(seed, 2, injected)}"))
     expect healthy.size == 48 and faulty.size == 48
     for at, row in faulty {
       // Each fault's offset is rounded to a thousandth, so it may be out by half of one.

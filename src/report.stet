@@ -11,13 +11,13 @@ fn fault_text(fault: Fault) -> Text {
   "{fault.shape.name} of {short_text(fault.size)} °C, samples {fault.onset} to {fault.end - 1}"
 }
 
-// The heading of a report. `own_setting` is the one that the command adds to the bench's.
-pub fn settings_text(bench: Bench, own_setting: Str) -> Text {
+// The heading of a report. `own_option` is the one that the command adds to the bench's.
+pub fn heading_text(bench: Bench, own_option: Str) -> Text {
   recipe = bench.recipe
   var text = "Seed {recipe.seed}: {bench.trace_count.with_noun("trace", "traces")} of "
   text += "{recipe.sample_count().with_noun("sample", "samples")}, {recipe.interval} s apart\n"
   text += "Weather {short_text(recipe.weather)} °C, wander {short_text(recipe.wander)} °C, "
-  text += "jitter {short_text(recipe.jitter)} °C, {own_setting}\n"
+  text += "jitter {short_text(recipe.jitter)} °C, {own_option}\n"
   for index, fault in bench.faults { text += "Fault {index + 1}: {fault_text(fault)}\n" }
   text
 }
@@ -83,7 +83,7 @@ pub fn write_report<E>(bench: Bench, sweep: Sweep, summary_only: Bool, write: fn
 
   claim if succeeds { summary.text.calls.size == 1 }
 
-  write(settings_text(bench, "detector drift {short_text(sweep.drift)} °C"))
+  write(heading_text(bench, "detector drift {short_text(sweep.drift)} °C"))
   thresholds = sweep.thresholds.values
   var tallies = thresholds.map(threshold => Tally(threshold, bench.faults.size))
   for number in 1..=bench.trace_count {

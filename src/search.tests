@@ -29,6 +29,6 @@ test "the search agrees with trying every threshold in turn" (
   days = drawn.map(day => day.map(residual => Degrees.units(residual)))
   drift = Degrees.units(drift_thousandths)
   var threshold: Threshold = 0.001
-  while count_alarms(days, Tuning { drift, threshold }) > allowed { threshold += 0.001 }
+  while count_alarms(days, Setting { drift, threshold }) > allowed { threshold += 0.001 }
   expect lowest_threshold(days, drift, allowed) == threshold
 }

@@ -14,7 +14,7 @@ fn SmallFault.option(self) -> Text {
 }
 
 // Noisy days of 24 samples.
-pub fn noisy_settings(seed: u64, trace_count: Int, injected: [SmallFault]) -> Text {
+pub fn noisy_options(seed: u64, trace_count: Int, injected: [SmallFault]) -> Text {
   fault_options = injected.map(fault => fault.option()).join(" ")
   "--seed {seed} --interval 3600 --traces {trace_count} --jitter 1 {fault_options}"
 }

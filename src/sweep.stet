@@ -1,6 +1,6 @@
 // Runs the detector over a trace at each of several thresholds.
 import ./bench { Bench }
-import ./cusum { Drift, Threshold, Tuning }
+import ./cusum { Drift, Threshold, Setting }
 import ./degrees { Degrees }
 import ./scoring { Score }
 
@@ -29,7 +29,7 @@ pub fn Sweep.score_trace(self, bench: Bench, number: Int) -> List<Score> uses no
 
   // Each score comes from its own threshold, the given drift, and this trace's residuals.
   claim every index, threshold in @thresholds.values {
-    alarms = cusum.alarms(bench.residuals(number), Tuning { drift: @drift, threshold })
+    alarms = cusum.alarms(bench.residuals(number), Setting { drift: @drift, threshold })
     result[index].is_right_for(bench.faults, alarms)
   }
 
@@ -51,7 +51,7 @@ pub fn Sweep.score_trace(self, bench: Bench, number: Int) -> List<Score> uses no
 
   residuals = bench.residuals(number)
   @thresholds.values.map(threshold => {
-    scoring.score(bench.faults, cusum.alarms(residuals, Tuning { drift: @drift, threshold }))
+    scoring.score(bench.faults, cusum.alarms(residuals, Setting { drift: @drift, threshold }))
   })
 }
 

@@ -2,7 +2,7 @@
 import server/scenarios
 import ./main { output_of, with_tool }
 import ./reports { Report, false_alarms_in, latencies_in, ratio_text }
-import ./small_runs { SmallFault, noisy_settings }
+import ./small_runs { SmallFault, noisy_options }
 
 // Works out one entry of the report from a trace's CSV rows, by the spec's words. It counts in
 // thousandths of a degree, and each span is a fault's first and last samples.
@@ -80,11 +80,11 @@ test "the report agrees with a plain detector that reads the CSV" (
   drift_thousandths: u8,
 ) with scenarios {
   spans = injected.map(fault => fault.span())
-  settings = noisy_settings(seed, 2, injected)
+  options = noisy_options(seed, 2, injected)
   with_tool(() => {
-    csv = output_of("trace {settings}")
+    csv = output_of("trace {options}")
     drift = "0.{drift_thousandths.zero_pad(3)}"
-    printed = output_of("sweep {settings} --drift {drift} -t 3,1,8")
+    printed = output_of("sweep {options} --drift {drift} -t 3,1,8")
     var expected = ""
     for number in 1..=2 {
       rows = csv.lines().filter(row => row.starts_with("{number},"))
@@ -105,7 +105,7 @@ test "the totals of several noisy traces agree with the report's own entries" (
 ) with scenarios {
   spans = injected.map(fault => fault.span())
   with_tool(() => {
-    report = Report(output_of("sweep {noisy_settings(seed, 5, injected)} --drift 0.2 -t 3,1,8"))
+    report = Report(output_of("sweep {noisy_options(seed, 5, injected)} --drift 0.2 -t 3,1,8"))
     expect report.result_lines() == totals_from_entries(report, 5, [3, 1, 8], spans)
   })
 }

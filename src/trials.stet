@@ -3,7 +3,7 @@
 import ./alone
 import ./bench { Bench }
 import ./budget { Budget }
-import ./cusum { Drift, Tuning }
+import ./cusum { Drift, Setting }
 import ./degrees { Degrees }
 import ./scoring { Outcome }
 import ./search
@@ -13,7 +13,7 @@ import ./traces
 // How one setting did. `false_alarms` is from the healthy days, and `faults` has the outcomes of
 // all the faults, each of which was judged alone. `days` has the same outcomes by day, for proofs.
 pub type Trial {
-  pub readonly tuning: Tuning,
+  pub readonly setting: Setting,
   pub readonly false_alarms: Int,
   pub readonly faults: FaultTally = FaultTally(),
   pub readonly days: ProofOnly<List<List<Outcome>>> = proof_only([]),
@@ -23,7 +23,7 @@ pub type Trial {
 fn Trial.add(edit self, outcomes: List<Outcome>) {
   claim @days == old @days + [outcomes]
   claim @faults.outcomes.size == (old @faults).outcomes.size + outcomes.size
-  claim @tuning == old @tuning and @false_alarms == old @false_alarms
+  claim @setting == old @setting and @false_alarms == old @false_alarms
 
   @days = proof_only(@days + [outcomes])
   for index, outcome in outcomes {
@@ -43,9 +43,9 @@ fn healthy_days(bench: Bench) -> List<List<Degrees>> {
 
 // Whether the trial has the lowest threshold for the allowance, and that threshold's false alarms.
 spec fn Trial.is_fitted(self, drift: Drift, days: [List<Degrees>], allowed: Int) -> Bool {
-  @tuning.drift == drift
-    and search.is_lowest(@tuning, days, allowed)
-    and @false_alarms == search.alarms_on(days, @tuning)
+  @setting.drift == drift
+    and search.is_lowest(@setting, days, allowed)
+    and @false_alarms == search.alarms_on(days, @setting)
 }
 
 // Returns a trial for each drift, which has seen no fault yet.
@@ -59,8 +59,8 @@ fn fit_thresholds(bench: Bench, budget: Budget, drifts: [Drift]) -> List<Trial> 
   days = healthy_days(bench)
   allowed = budget.allowed(bench.trace_count)
   drifts.map(drift => {
-    tuning = Tuning { drift, threshold: search.lowest_threshold(days, drift, allowed) }
-    Trial { tuning, false_alarms: search.count_alarms(days, tuning) }
+    setting = Setting { drift, threshold: search.lowest_threshold(days, drift, allowed) }
+    Trial { setting, false_alarms: search.count_alarms(days, setting) }
   })
 }
 
@@ -68,7 +68,7 @@ fn fit_thresholds(bench: Bench, budget: Budget, drifts: [Drift]) -> List<Trial> 
 spec fn Trial.has_scored(self, bench: Bench, count: Int) -> Bool {
   @days.size == count
     and @faults.outcomes.size == count * bench.faults.size
-    and every earlier, outcomes in @days { alone.are_right(outcomes, bench, @tuning, earlier + 1) }
+    and every earlier, outcomes in @days { alone.are_right(outcomes, bench, @setting, earlier + 1) }
 }
 
 // Returns a trial for each drift, in order.
@@ -85,12 +85,12 @@ pub fn run(bench: Bench, budget: Budget, drifts: [Drift]) -> List<Trial> uses no
 
   var tried = fit_thresholds(bench, budget, drifts)
   spec fitted = tried
-  tunings = tried.map(trial => trial.tuning)
+  settings = tried.map(trial => trial.setting)
   for number in 1..=bench.trace_count {
-    for index, outcomes in alone.judge(bench, tunings, number) {
+    for index, outcomes in alone.judge(bench, settings, number) {
       // The trials before `index` have had this day, and the rest only the days before it.
       invariant every other, trial in tried {
-        trial.tuning == fitted[other].tuning
+        trial.setting == fitted[other].setting
           and trial.false_alarms == fitted[other].false_alarms
           and trial.has_scored(bench, if other < index { number } else { number - 1 })
       }

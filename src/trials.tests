@@ -4,14 +4,14 @@ import ./bench { bench_with, calm_hourly }
 test "with no noise, each drift's trial is as worked out by hand" {
   bench = bench_with(calm_hourly, 3, ["ramp:4@10+4", "step:0.8@20+2"])
   tried = run(bench, Budget { count: 1, days: 2 }, [1, 4, 0.5, 1])
-  expect tried.map(trial => trial.tuning.drift) == [1, 4, 0.5, 1]
-  expect tried.all(trial => trial.tuning.threshold == 0.001)
+  expect tried.map(trial => trial.setting.drift) == [1, 4, 0.5, 1]
+  expect tried.all(trial => trial.setting.threshold == 0.001)
 
   expect tried.map(trial => trial.rank()) == [(3, 3, 0), (6, 0, 0), (0, 0, 0), (3, 3, 0)]
 }
 
 fn trial_with(outcomes: [Outcome], false_alarms: Int) -> Trial {
-  var trial = Trial { tuning: Tuning { drift: 0, threshold: 1 }, false_alarms }
+  var trial = Trial { setting: Setting { drift: 0, threshold: 1 }, false_alarms }
   trial.add(outcomes)
   trial
 }

@@ -2,7 +2,7 @@
 import ./bench { Bench }
 import ./check { Check }
 import ./check_days { CheckDays }
-import ./cusum { Tuning }
+import ./cusum { Setting }
 import ./degrees { short_text }
 import ./plan { Plan }
 import ./report
@@ -13,20 +13,20 @@ import ./trials { Trial }
 fn trial_cells(trial: Trial) -> List<Text> {
   mean = if trial.faults.caught is some(caught) { "{caught.mean()}" } else { "-" }
   [
-    short_text(trial.tuning.drift),
-    short_text(trial.tuning.threshold),
+    short_text(trial.setting.drift),
+    short_text(trial.setting.threshold),
     "{trial.false_alarms}",
     "{trial.faults.missed}",
     mean,
   ]
 }
 
-fn best_text(best: Tuning?) -> Text {
-  tuning = best else return "No best: every drift missed every fault. Try other --drifts."
-  "Best: drift {short_text(tuning.drift)}, threshold {short_text(tuning.threshold)}"
+fn best_text(best: Setting?) -> Text {
+  setting = best else return "No best: every drift missed every fault. Try other --drifts."
+  "Best: drift {short_text(setting.drift)}, threshold {short_text(setting.threshold)}"
 }
 
-fn tuning_text(bench: Bench, tried: [Trial], best: Tuning?) -> Text {
+fn tuning_text(bench: Bench, tried: [Trial], best: Setting?) -> Text {
   rows = tried.map(trial_cells)
   var text = "\nTuning on traces 1 to {bench.trace_count}\n"
   text += table_text(["drift", "threshold", "false alarms", "missed", "mean"], rows)
@@ -72,7 +72,7 @@ pub fn write_report<E>(bench: Bench, plan: Plan, write: fn([u8]) fails E) {
   claim before tuning_text(tuned, listed, chosen) {
     tuned == bench
       and listed == trials.run(bench, plan.budget, plan.drifts.values)
-      and chosen == trials.find_best(listed).map(at => listed[at].tuning)
+      and chosen == trials.find_best(listed).map(at => listed[at].setting)
   }
 
   // A best is named exactly when some row has a catch.
@@ -83,7 +83,7 @@ pub fn write_report<E>(bench: Bench, plan: Plan, write: fn([u8]) fails E) {
   // The setting that's checked is the one that was named as the best.
   claim before check_text(tuned, asked, checked) {
     tuned == bench and asked == plan and any tuning_text(_, _, chosen) returned _ {
-      chosen is some(tuning) and checked == check.run(bench, tuning, plan.check_days)
+      chosen is some(setting) and checked == check.run(bench, setting, plan.check_days)
     }
   }
 
@@ -93,13 +93,13 @@ pub fn write_report<E>(bench: Bench, plan: Plan, write: fn([u8]) fails E) {
     tuning_text.calls.size == 1 and check_text.calls.size == Int(has_best)
   }
 
-  write(report.settings_text(bench, "false alarm budget {plan.budget}"))
+  write(report.heading_text(bench, "false alarm budget {plan.budget}"))
 
   tried = trials.run(bench, plan.budget, plan.drifts.values)
-  best = trials.find_best(tried).map(at => tried[at].tuning)
+  best = trials.find_best(tried).map(at => tried[at].setting)
   write(tuning_text(bench, tried, best))
 
-  if best is some(tuning) {
-    write(check_text(bench, plan, check.run(bench, tuning, plan.check_days)))
+  if best is some(setting) {
+    write(check_text(bench, plan, check.run(bench, setting, plan.check_days)))
   }
 }

@@ -4,7 +4,7 @@ import server/scenarios
 import ./degrees { Degrees }
 import ./main { expect_refusal, output_of, with_tool }
 import ./reports { Report, false_alarms_in, latencies_in, ratio_text }
-import ./small_runs { SmallFault, noisy_settings }
+import ./small_runs { SmallFault, noisy_options }
 
 const drifts: List<Text> = ["1", "0", "2.5"]
 const budget_days = 3
@@ -31,7 +31,7 @@ fn Run.faults(self) -> List<SmallFault> {
 
 fn Run.command(self, check_seed: u64?) -> Text {
   asked = "--budget {@budget_count}/{budget_days} --drifts {drifts.join(",")} --check {@check_days}"
-  command = "tune {noisy_settings(@seed, @tuning_days, @faults())} {asked}"
+  command = "tune {noisy_options(@seed, @tuning_days, @faults())} {asked}"
   if check_seed is some(named) { "{command} --check-seed {named}" } else { command }
 }
 
@@ -42,7 +42,7 @@ data Printed { drift: Text, threshold: Text }
 
 // The entry that `sweep` prints for each of a seed's first traces.
 fn sweep_entries(seed: u64, count: Int, faults: [SmallFault], setting: Printed) -> List<Text> {
-  options = "{noisy_settings(seed, count, faults)} --drift {setting.drift} -t {setting.threshold}"
+  options = "{noisy_options(seed, count, faults)} --drift {setting.drift} -t {setting.threshold}"
   Report(output_of("sweep {options}")).entries
 }
 
