@@ -1,4 +1,5 @@
 import ./bench { bench_with, calm_hourly }
+import ./scoring { Outcome }
 
 // The faults overlap, and leave half of each day free.
 test "misses stay out of the latencies, and faults' time out of the false alarm rate" {

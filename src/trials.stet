@@ -5,9 +5,9 @@ import ./bench { Bench }
 import ./budget { Budget }
 import ./cusum { Drift, Setting }
 import ./degrees { Degrees }
+import ./fault_tally { FaultTally }
 import ./scoring { Outcome }
 import ./search
-import ./summary { FaultTally }
 import ./traces
 
 // How one setting did. `false_alarms` is from the healthy days, and `faults` has the outcomes of
