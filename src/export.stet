@@ -1,5 +1,5 @@
-// Writes the traces as CSV, for plotting or for trying another detector. Every cell is a number, so
-// none needs quotes.
+// The `trace` command: writes the traces as CSV, for plotting or for trying another detector. Every
+// cell is a number, so none needs quotes.
 import ./bench { Bench }
 import ./traces { Sample }
 

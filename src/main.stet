@@ -10,7 +10,6 @@ import ./degrees { NoiseLevel }
 import ./export
 import ./faults { Request }
 import ./plan { Drifts, Plan }
-import ./report
 import ./sweep { Sweep, Thresholds }
 import ./traces { Interval, Recipe }
 import ./tune
@@ -119,11 +118,11 @@ fn main() -> u8 {
     }
   }
 
-  claim before report.write_report(bench, sweep, summary_only, _) {
+  claim before sweep.write_report(bench, swept, summary_only, _) {
     any cli.read<Options>(_, _, _, _, _) returned options {
       options.asks_for(bench)
         and options.command is :sweep(asked)
-        and (sweep.drift, sweep.thresholds) == (asked.drift, asked.thresholds)
+        and (swept.drift, swept.thresholds) == (asked.drift, asked.thresholds)
         and summary_only == asked.summary
     }
   }
@@ -148,7 +147,7 @@ fn main() -> u8 {
   // Success means that the command ran to its end.
   claim if result == 0 {
     after cli.read<Options>(_, _, _, _, _) returned _ {
-      report.write_report returned _ or export.write_csv returned _ or tune.write_report returned _
+      sweep.write_report returned _ or export.write_csv returned _ or tune.write_report returned _
     }
   }
 
@@ -159,7 +158,7 @@ fn main() -> u8 {
 
   match options.command {
     :sweep(asked) => {
-      io.with_stdout(write => report.write_report(bench, asked.sweep(), asked.summary, write))
+      io.with_stdout(write => sweep.write_report(bench, asked.sweep(), asked.summary, write))
     }
     :trace => io.with_stdout(write => export.write_csv(bench, write))
     :tune(asked) => {

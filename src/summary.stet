@@ -1,9 +1,9 @@
 // The totals that end `sweep`'s report: adds up the scores of its traces, and lays them out.
-import unicode
 import ./bench { Bench }
 import ./cusum { Threshold }
 import ./degrees { short_text }
 import ./fault_tally { FaultTally, is_nearest }
+import ./report { table_text }
 import ./scoring { Score }
 
 type Rate = Decimal(3)  // in false alarms a day
@@ -84,11 +84,6 @@ fn false_alarm_rates(tallies: [Tally], bench: Bench) -> List<Rate?> {
     Rate(tally.false_alarms).mul_div(bench.recipe.sample_count(), free, :half_up)
       else panic("a sample raises at most one alarm")
   })
-}
-
-pub fn table_text(header: List<Text>, rows: List<List<Text>>) -> Text {
-  var lines: List<List<Text>> = [header]
-  unicode.format_table(lines + rows, List.filled(header.size, unicode.Align.right))
 }
 
 fn latency_cells(fault: FaultTally) -> List<Text> {

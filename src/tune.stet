@@ -1,13 +1,12 @@
-// Chooses a drift and a threshold for a false alarm budget, checks them, and words the results.
+// The `tune` command: chooses a setting for a false alarm budget, checks it, and words the results.
 import ./bench { Bench }
 import ./check { Check }
 import ./check_days { CheckDays }
 import ./cusum { Setting }
 import ./degrees { short_text }
 import ./plan { Plan }
-import ./report
+import ./report { table_text }
 import ./scoring { Outcome }
-import ./summary { table_text }
 import ./trials { Trial }
 
 fn trial_cells(trial: Trial) -> List<Text> {
