@@ -1,13 +1,14 @@
 // Runs one setting on the check days.
-import ./alone
+import ./alone { HealthyDay }
 import ./bench { Bench }
 import ./check_days { CheckDays }
 import ./cusum { Setting }
-import ./scoring { Outcome, Score }
+import ./scoring { Outcome }
 import ./traces
 
 // One fault's outcome on each day, judged alone. `by_chance` counts the healthy days on which an
-// alarm came during its samples anyway.
+// alarm came during its samples anyway. A percentile needs every latency, which a `FaultTally`
+// doesn't keep.
 pub data FaultCheck { outcomes: List<Outcome> = [], by_chance: Int = 0 }
 
 pub fn FaultCheck.missed(self) -> Int { @outcomes.count(outcome => outcome is :missed) }
@@ -58,44 +59,48 @@ pub fn FaultCheck.percentile(self, percent: Percent) -> Outcome {
   :caught(latency)
 }
 
-// One check day. `false_alarms` counts the alarms of its healthy run, and `chance` scores those
-// same alarms as if the faults had been there. `outcomes` is from each fault's own run.
-data Day { false_alarms: Int, chance: Score, outcomes: List<Outcome> }
+// The results of one check day. `outcomes` is from each fault's own run. `false_alarms` counts the
+// alarms of the healthy run, and `chance_outcomes` scores those as if each fault had been there.
+data DayResult { outcomes: List<Outcome>, false_alarms: Int, chance_outcomes: List<Outcome> }
 
-fn run_day(bench: Bench, setting: Setting, number: Int) -> Day {
-  claim alone.are_right(result.outcomes, bench, setting, number)
+fn run_day(bench: Bench, setting: Setting, number: Int) -> DayResult {
+  claim alone.match_each_fault_alone(result.outcomes, bench, setting, number)
   claim {
     healthy = cusum.alarms(bench.healthy().residuals(number), setting)
-    result.chance.is_right_for(bench.faults, healthy)
-      and result.false_alarms == healthy.count(is_alarm => is_alarm)
+    result.false_alarms == healthy.count(is_alarm => is_alarm)
+      and result.chance_outcomes.size == bench.faults.size
+      and every index, fault in bench.faults {
+        scoring.is_right(result.chance_outcomes[index], fault, healthy)
+      }
   }
 
-  healthy = cusum.alarms(bench.healthy().residuals(number), setting)
-  Day {
+  day = HealthyDay(bench.recipe, number)
+  healthy = cusum.alarms(day.residuals_for(bench.healthy()), setting)
+  DayResult {
+    outcomes: alone.judge(bench, day, setting),
     false_alarms: healthy.count(is_alarm => is_alarm),
-    chance: scoring.score(bench.faults, healthy),
-    outcomes: alone.judge(bench, [setting], number)[0],
+    chance_outcomes: bench.faults.map(fault => scoring.outcome_of(fault, healthy)),
   }
 }
 
 // Whether this is the total of the fault at `index`, over these days.
-spec fn FaultCheck.sums_up(self, index: Int, days: [Day]) -> Bool {
+spec fn FaultCheck.sums_up(self, index: Int, days: [DayResult]) -> Bool {
   @outcomes.size == days.size
     and (every at, day in days { day.outcomes.get(index) == @outcomes[at] })
-    and @by_chance == days.count(day => day.chance.outcomes.get(index) is some(:caught(_)))
+    and @by_chance == days.count(day => day.chance_outcomes.get(index) is some(:caught(_)))
 }
 
 // `faults` is in the order of the bench's faults. `days` has all that were added, for proofs.
 pub type Check {
   pub readonly faults: List<FaultCheck>,
   pub readonly false_alarms: Int = 0,
-  days: ProofOnly<List<Day>> = proof_only([]),
+  days: ProofOnly<List<DayResult>> = proof_only([]),
 }
   claim @false_alarms == @days.sum(day => day.false_alarms)
   claim every index, fault in @faults { fault.sums_up(index, @days) }
 
-fn Check.add(edit self, day: Day) {
-  require day.outcomes.size == @faults.size and day.chance.outcomes.size == @faults.size
+fn Check.add(edit self, day: DayResult) {
+  require day.outcomes.size == @faults.size and day.chance_outcomes.size == @faults.size
   claim @days == old @days + [day]
   claim @faults.size == (old @faults).size
 
@@ -103,7 +108,7 @@ fn Check.add(edit self, day: Day) {
   @false_alarms += day.false_alarms
   for index, outcome in day.outcomes {
     @faults[index].outcomes.push(outcome)
-    if day.chance.outcomes[index] is :caught(_) { @faults[index].by_chance += 1 }
+    if day.chance_outcomes[index] is :caught(_) { @faults[index].by_chance += 1 }
   }
 }
 

@@ -1,6 +1,6 @@
 // Fits a threshold to each drift on the tuning days, and picks the best. The tuning days are the
 // bench's own traces.
-import ./alone
+import ./alone { HealthyDay }
 import ./bench { Bench }
 import ./budget { Budget }
 import ./cusum { Drift, Setting }
@@ -68,7 +68,9 @@ fn fit_thresholds(bench: Bench, budget: Budget, drifts: [Drift]) -> List<Trial> 
 spec fn Trial.has_scored(self, bench: Bench, count: Int) -> Bool {
   @days.size == count
     and @faults.outcomes.size == count * bench.faults.size
-    and every earlier, outcomes in @days { alone.are_right(outcomes, bench, @setting, earlier + 1) }
+    and every earlier, outcomes in @days {
+      alone.match_each_fault_alone(outcomes, bench, @setting, earlier + 1)
+    }
 }
 
 // Returns a trial for each drift, in order.
@@ -87,7 +89,8 @@ pub fn run(bench: Bench, budget: Budget, drifts: [Drift]) -> List<Trial> uses no
   spec fitted = tried
   settings = tried.map(trial => trial.setting)
   for number in 1..=bench.trace_count {
-    for index, outcomes in alone.judge(bench, settings, number) {
+    day = HealthyDay(bench.recipe, number)
+    for index, outcomes in alone.judge_at_each(bench, day, settings) {
       // The trials before `index` have had this day, and the rest only the days before it.
       invariant every other, trial in tried {
         trial.setting == fitted[other].setting
