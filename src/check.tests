@@ -1,5 +1,6 @@
 import ./bench { bench_with, hourly }
-import ./sweep { Sweep, Thresholds }
+import ./lists { Thresholds }
+import ./sweep { Sweep }
 import ./traces { Recipe }
 
 // The median and the 90% of these days, where none is a miss.

@@ -9,8 +9,9 @@ import ./cusum { Drift }
 import ./degrees { NoiseLevel }
 import ./export
 import ./faults { Request }
-import ./plan { Drifts, Plan }
-import ./sweep { Sweep, Thresholds }
+import ./lists { Drifts, Thresholds }
+import ./plan { Plan }
+import ./sweep { Sweep }
 import ./traces { Interval, Recipe }
 import ./tune
 

@@ -2,26 +2,11 @@
 // results.
 import ./bench { Bench }
 import ./cusum { Drift, Threshold, Setting }
-import ./degrees { Degrees, short_text }
+import ./degrees { short_text }
+import ./lists { Thresholds }
 import ./report
 import ./scoring { Outcome, Score }
 import ./summary { Tally }
-
-pub data Thresholds { values: List<Threshold> } where values.size > 0
-
-pub Thresholds is Shown {
-  fn text(self) -> Text { @values.map(value => degrees.short_text(value)).join(",") }
-}
-
-pub Thresholds is FromText {
-  misfit = "must be like 2,4.5,8: numbers above 0 (to 3 places), with commas between them"
-
-  fn read(text: Str) -> Thresholds? {
-    var values = List<Threshold>()
-    for item in text.split(',') { values.push(try Threshold.of(try Degrees.read(item))) }
-    Thresholds { values }
-  }
-}
 
 pub data Sweep { drift: Drift, thresholds: Thresholds }
 
@@ -142,10 +127,4 @@ pub fn write_report<E>(bench: Bench, sweep: Sweep, summary_only: Bool, write: fn
   }
 
   write(summary.text(bench, tallies))
-}
-
-expect Thresholds.read("8,0.5,2") == Thresholds { values: [8, 0.5, 2] }
-
-test "a mistyped list of thresholds is refused" {
-  expect Thresholds.read(each("", ",", "2,", "2,0", "-1", "2 4", "0.0001", "inf")) is none
 }
