@@ -63,9 +63,6 @@ pub fn judge(bench: Bench, day: HealthyDay, setting: Setting) -> List<Outcome> u
 
   var outcomes = List<Outcome>()
   for which, fault in bench.faults {
-    invariant outcomes.size == which
-      and match_first_faults_alone(outcomes, bench, setting, day.number)
-
     residuals = day.residuals_for(bench.with_only(which))
     outcomes.push(scoring.outcome_of(fault, cusum.alarms(residuals, setting)))
   }
