@@ -1,11 +1,25 @@
 # faultbench
 
-Shows how fast a CUSUM detector notices a fault in a transformer's oil temperature, and how often it raises a false alarm. It synthesizes day-long traces, injects your faults into each one, and runs the detector at a sweep of thresholds. It can also choose the drift and threshold for a false alarm budget.
+faultbench is a command for engineers who tune alarms on a transformer's oil temperature. Real faults are rare, so it makes up days of sensor readings, adds the faults that you describe, and runs a detector over them. It tells you how soon each fault is caught and how often the detector raises a false alarm. It can also choose the detector's setting for you.
 
-Build it with `stet release -o out/faultbench`.
+## How it works
+A *trace* is one made-up day of load, ambient and oil readings, and a *sample* is the readings at one moment. The oil follows a daily load cycle and the air temperature, by the top-oil model of IEC 60076-7. The weather changes smoothly, and each sensor wanders slowly and jitters from sample to sample. A *seed* is a number that chooses all of that noise, so the same seed and options give the same days. A fault is added to the oil readings.
 
-## Using it
-This tries a rise of 1 °C that starts at sample 600 and lasts for 120 samples:
+The detector watches the *residual*, which is the oil reading less what the same model expects from the load and ambient readings. It's a cumulative-sum (CUSUM) detector, which keeps a running *sum* of the residuals and only looks for a rise. Its *setting* is two numbers, both in °C:
+
+- The *drift* is how much of each residual it ignores. The sum starts each day at zero, and at each sample it becomes `max(0, sum + residual - drift)`.
+- The *threshold* is the sum at which it raises an alarm. The sum then goes back to zero.
+
+The first alarm during a fault *catches* it, and the *latency* is the number of samples from the fault's start, or *onset*, to that alarm. A fault with no alarm is *missed*. An alarm while no fault is under way is a *false alarm*, and the false alarm rate is for each 24 hours of time with no fault.
+
+## Trying the detector on a fault
+Build the program from the top of this project:
+
+```
+stet release -o out/faultbench
+```
+
+Its main job is `sweep`, which runs the detector at each of several thresholds. This tries a rise of 1 °C that starts at sample 600 and lasts for 120 samples, on two days and at two thresholds:
 
 ```
 $ out/faultbench sweep --fault step:1@600+120 --seed 4 --traces 2 --thresholds 2,32
@@ -38,25 +52,36 @@ threshold  count  per fault-free day
        32      0               0.000
 ```
 
-For totals over many days, and for the traces themselves as CSV:
+Here the lower threshold catches the fault sooner, but raises false alarms. To see only the totals of many days, add `--summary`. The `trace` command prints the readings themselves, as CSV.
 
 ```
 out/faultbench sweep --fault ramp:2@900+240 --drift 0.3 --traces 1000 --summary
 out/faultbench trace --fault ramp:2@900+240 > day.csv
 ```
 
-A fault is `SHAPE:SIZE@ONSET+LENGTH`, with its size in °C and the rest in samples. Sample 0 is at midnight, and they're a minute apart unless you set `--interval`. With no `+LENGTH`, a fault lasts for the rest of the day. Repeat `--fault` for several. `sweep` and `trace` put them all on the same day, where they add up if they overlap. [`tune`](#choosing-a-drift-and-a-threshold) takes them as alternatives, and judges each one alone.
+A fault is `SHAPE:SIZE@ONSET+LENGTH`, with its size in °C and the rest in samples. Sample 0 is at midnight, and they're a minute apart unless you set `--interval`. With no `+LENGTH`, a fault lasts for the rest of the day. One that doesn't fit in the day is refused, and is never cut short. There are three shapes:
 
 - A `step` is at its full size throughout.
 - A `ramp` grows evenly, and has its full size on its last sample.
 - A `spike` starts at its full size, and fades evenly.
 
-**Take the false alarm rate for a budget from a run with no faults.** `sweep --summary --traces 1000 --drift 0.25 -t 124` gives 0.017 per fault-free day, but 0.089 with `--fault step:1@600+120`. Both are right. The sum isn't reset when a fault ends, so what the fault left in it can bring on an alarm later that day, and an alarm after a fault has ended is false.
+Repeat `--fault` for several faults. `sweep` and `trace` put them all on the same day, where they add up if they overlap. [`tune`](#choosing-a-drift-and-a-threshold) takes them as alternatives, and judges each one alone.
+
+**Take the false alarm rate for a budget from a run with no faults.** The sum isn't reset when a fault ends, so what the fault left in it can bring on an alarm later that day, and that alarm is false. Both of these rates are right, but only the first is that of healthy days:
+
+```
+$ out/faultbench sweep --summary --traces 1000 --drift 0.25 -t 124 | tail -n 2
+threshold  count  per fault-free day
+      124     17               0.017
+$ out/faultbench sweep --summary --traces 1000 --drift 0.25 -t 124 --fault step:1@600+120 | tail -n 2
+threshold  count  per fault-free day
+      124     82               0.089
+```
 
 `out/faultbench sweep --help` lists the other options, such as the levels of weather, wander and jitter.
 
 ## Choosing a drift and a threshold
-Tell `tune` how many false alarms your operators will bear, and which faults matter. `--budget 1/30` is one false alarm in 30 days, so 100 days are allowed 3, rounded down.
+The `tune` command chooses a setting, and then checks it on fresh days. Give it a *budget*, which is how many false alarms your operators will bear, and the faults that matter. `--budget 1/30` is one false alarm in 30 days, so 100 days are allowed 3, rounded down.
 
 ```
 $ out/faultbench tune --budget 1/30 --traces 100 --fault step:1@600+120
@@ -81,11 +106,11 @@ fault  caught  missed  by chance  median     90%
 False alarms: 3 (3 allowed), within budget
 ```
 
-It takes the options that `sweep` and `trace` share, and needs at least one fault. Each day is run once with no fault, which is where false alarms are counted. It's then run once for each fault, with the same noise and no other fault, which gives that fault's catch or miss and latency. So one fault never helps another, and a fault that's given twice is judged twice, at its own size.
+It takes the options that `sweep` and `trace` share, and needs at least one fault. Each day is run once *healthy*, with no fault, which is where false alarms are counted. It's then run once for each fault, with the same noise and no other fault, which gives that fault's catch or miss and latency. So one fault never helps another, and a fault that's given twice is judged twice, at its own size.
 
 **Tuning** uses traces 1 to `--traces`. Each of the `--drifts` gets the lowest threshold, to 0.001, that keeps to the budget on those days. A row gives the misses of all the faults together, and the mean latency of all their catches. The best row has the fewest misses. Ties go to the lower unrounded mean, then to fewer false alarms, then to the earlier row.
 
-One catch in any row is enough for a best. If no row has one, there's no best and no check. The exit code is still 0, and the report ends:
+One catch in any row is enough for a best. If no row has one, there's no best and no check. The report then ends with this line:
 
 ```
 No best: every drift missed every fault. Try other --drifts.
@@ -94,21 +119,20 @@ No best: every drift missed every fault. Try other --drifts.
 **The check** runs the best setting on the next `--check` days, by default as many again, unless you [name their seed](#checking-every-run-on-the-same-days). `--traces` and `--check` both have to be at least the budget's number of days.
 - `by chance` counts the healthy days on which an alarm came during the fault's samples anyway. If it's close to `caught`, the catches say little.
 - `median` and `90%` are the latencies within which half and 90% of the days had a catch, or `missed` if too few did.
-- The last line ends `within budget` or `over budget`. Either way the choice stands, and the exit code is 0.
+- The last line ends `within budget` or `over budget`. Either way the choice stands.
 
-Before you rely on the choice:
-- **The best is only the best of the drifts tried.** Noisier sensors may need higher drifts than the defaults. `tune --budget 1/30 --traces 100 --wander 3 --fault step:5@600+10` finds no best, but with `--drifts 2,3,4,5` its check catches 75 of 100.
+Keep three things in mind before you rely on the choice:
+- **The best is only the best of the drifts tried.** Noisier sensors may need higher drifts than the defaults. `out/faultbench tune --budget 1/30 --traces 100 --wander 3 --fault step:5@600+10` finds no best, but with `--drifts 2,3,4,5` its check catches 75 of 100.
 - **The sum restarts each midnight, which flatters very low drifts.** Their sums build for hours, so a detector that's never switched off would raise more false alarms than are shown.
 - **A threshold fitted to a few false alarms will often go over budget on fresh days.** It's the lowest that fits the tuning days, and has no margin. Tune on more days for a closer fit, or ask for a tighter budget than you need.
 
-Tuning on 1,000 days and checking on 1,000 more takes about 7 seconds, with one fault or five. The tuning days are held in memory, at 8 bytes a sample, which is 12 MB for 1,000 days at the default interval. If memory runs out, the exit code is 102.
+Tuning on 1,000 days and checking on 1,000 more takes about 6 seconds, with one fault or five. The tuning days are held in memory, at 8 bytes a sample, which is 12 MB for 1,000 days at the default interval.
 
 ### Checking every run on the same days
 The check days move whenever `--traces` changes. With `--check-seed N`, they're traces 1 to `--check` of that seed instead, with the run's own interval, noise and faults. `--check` still defaults to `--traces`, so agree on both the seed and the number of days.
 
 ```
-$ out/faultbench tune --budget 1/30 --traces 30 --check 100 --check-seed 7 --fault step:1@600+120
-...
+$ out/faultbench tune --budget 1/30 --traces 30 --check 100 --check-seed 7 --fault step:1@600+120 | tail -n 6
 Best: drift 0.75, threshold 2.145
 
 Check on traces 1 to 100 of seed 7
@@ -126,36 +150,28 @@ out/faultbench sweep --seed 7 --traces 100 --drift 0.75 --thresholds 2.145 --fau
 out/faultbench sweep --seed 7 --traces 100 --drift 0.75 --thresholds 2.145
 ```
 
-## How it works
-The oil follows a daily load cycle and the air temperature, by the top-oil model of IEC 60076-7. The weather drifts smoothly, and the load, ambient and oil sensors each wander and jitter. A fault is added to the oil readings.
-
-The detector watches the *residual*: the oil reading, less what the same model expects from the load and ambient readings. At each sample, `sum = max(0, sum + residual - drift)`. When the sum reaches the threshold, it raises an alarm and goes back to zero. The first alarm during a fault catches it, and an alarm while no fault is under way is false. The false alarm rate is for each 24 hours of time with no fault.
+## Exit codes
+A run that finishes exits with 0, whatever was caught or missed, and even if `tune` finds no best or its check goes over budget. The code is 2 for a bad option, 141 if the reader of a pipe went away, 101 if the output couldn't be written for another reason, and 102 if memory ran out.
 
 ## What's proved and what's tested
-The proofs run from the options, once they've been read, to the results that the report is made from. They're about runs that don't panic.
+These things are proved for all options and faults, in any run that doesn't crash. The proofs start after the options are read, and stop before the results are printed.
 
-Proved, for any settings and faults:
-- **The settings.** Each command uses the settings that were read. Every fault is kept, whole and in the order given. No command exits with 0 unless it has run to its end.
-- **Refusals.** Settings that could be read are refused exactly when a fault doesn't fit in the day, or when `tune` has no fault, has fewer tuning or check days than the budget's number of days, or finds that a check day matches a tuning day.
-- **The faults.** A step adds its size, and a ramp or a spike its even share, to the nearest thousandth of a degree. None goes past its size or the other way. A trace is its fault-free day with those amounts added to the oil readings, in floating point. The load, the ambient and the expected oil stay exactly as they were, and so does every sample outside the faults.
-- **The detector.** The sum is never below zero, and is zero after each alarm. An alarm is raised exactly when the sum reaches the threshold, with no rounding or overflow. A residual that's no larger than the drift never raises an alarm. One that's as large as the drift plus the threshold always does, and so catches any fault that's under way.
-- **Latencies.** A latency is the number of samples from the onset to the first alarm at or after it, and is never negative. A fault is missed exactly when no alarm comes while it lasts.
-- **False alarms.** Those that are found are exactly the alarms outside every fault, each once and in order. None of them counts as a detection.
-- **The sweep.** Each result comes from its own threshold, the given drift and that trace's residuals. Unless you ask for `--summary` or the output fails, every trace's results are passed on to be worded, once and in order.
-- **The totals.** At each threshold, they take in each trace's result once, with or without `--summary`. Caught and missed add up to the number of traces. Those counts, the fastest and slowest latencies, their sum, the count of false alarms and the count of fault-free samples are exact. The mean latency and the false alarm rate are the exact ratios of those numbers, rounded once.
-- **Tuning.** There's a row for each drift, in order. Its threshold keeps to the budget on the healthy tuning days, and no lower one does. Its false alarms, misses and mean latency are exact, and take in each tuning day once with no fault, and once with each fault alone. There's a best exactly when some row has a catch. The best row has a catch and the fewest misses, with ties broken as described above.
-- **The check.** There's one exactly when there's a best. It runs that setting on each check day, once with no fault, and once with each fault alone. Each day's catches, misses and latencies are exact, as are the counts of false alarms and `by chance`. A percentile of the latencies is exact too, with misses counted as the slowest.
-- **The check days.** They're the `--check` traces that follow the tuning days, or traces 1 to `--check` of a named seed, which changes no other setting. They have no say in the choice. A named seed's days are only used if none of them matches a tuning day.
-- **`tune` agrees with `sweep`.** On each day, a fault's catch or miss and latency come from the residuals that `sweep` has with that fault alone, and the false alarms from those that it has with no fault. Both commands are proved to follow the rules above from there.
+- **The options.** Each command uses your options and every fault that you gave, and exits with 0 only if it finished. Options that can be read are refused exactly when a fault doesn't fit, or when `tune` has no fault, too few days or a check day that matches a tuning day.
+- **The faults.** While it lasts, a fault's shape is rounded to 0.001 °C and added to the oil readings, in floating point. It changes no other reading.
+- **The detector.** The sum is never below zero, raises an alarm exactly when it reaches the threshold, and is then zero.
+- **The results.** Each latency, miss and false alarm is as described above. No latency is negative, and no false alarm counts as a catch.
+- **`sweep`'s totals.** They count every day once. They're exact, except that the mean and the rate are rounded once.
+- **Tuning.** Each threshold is the lowest that keeps to the budget on the tuning days. Each row's numbers are right, and the best row, or the lack of one, follows the rules above.
+- **The check.** It runs the best setting on the days that you asked for, which have no say in the choice. Each day's results are right, and so are the counts of false alarms and `by chance`.
+- **`tune` agrees with `sweep`.** On each day, it finds what `sweep` does with each fault alone, and with no fault.
 
-Only tested:
-- That the same seed and settings give identical traces. The compiler does check that synthesis reads no clock, file or outside randomness.
-- The thermal model, the noise, and working out a sample's residual. The proofs take these as they are, so they wouldn't notice a mistake there.
-- That the check days really are fresh. The proofs take it on trust that each of a seed's traces is a different day, and that two seeds' days can be matched by comparing where their random numbers start.
-- Reading the options.
-- Wording and printing the results, and writing the CSV. The report's entries are compared with two separate plain detectors that read the CSV.
-- Laying out the totals, with each number in its own row and column. The printed totals are compared with the report's own entries.
-- Turning `tune`'s results into its report. That includes wording the best or that there's none, naming the check days, counting the check's `caught` and `missed`, asking for the 50th and 90th percentiles, working out the number of false alarms that the check is allowed, and saying within or over budget. Every line below the heading is compared with one that's worked out from `sweep`'s entries, with one fault at a time.
-- That a refusal names the right option, and that the search for a threshold comes to an end.
+These things are only tested:
 
-Checked as it runs: that each residual can be held to a thousandth of a degree, and that no total or threshold overflows. The program panics if not. The limits on faults and noise are meant to keep residuals and thresholds in range, and the tests try the largest of them. A total would take years of running to overflow.
+- The oil model, the noise and the residuals are right, and the same seed and options give the same days.
+- The check days really are fresh. The proofs trust that each of a seed's traces is a different day, and that days which match are recognized.
+- The options are read correctly, and a refusal names the right one.
+- The reports and the CSV show the right words and numbers in the right places. Tests compare the reports with separate, simple models.
+- The check's report names the right days, and has the right `caught`, `missed`, `median`, `90%`, allowance and verdict. Only the way of finding a percentile is proved.
+- The search for a threshold comes to an end.
+
+As it runs, the program checks that no residual, total or threshold is too large to hold, and crashes if one is. The limits on faults and noise are meant to prevent that, and the tests try the largest of them.
